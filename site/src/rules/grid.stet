@@ -1,0 +1,62 @@
+// The geometry of a square grid. Its cells are numbered row by row, from the top left.
+
+pub table Direction | dx: Int | dy: Int {
+  up                | 0       | -1
+  right             | 1       | 0
+  down              | 0       | 1
+  left              | -1      | 0
+}
+
+pub table opposite(direction: Direction) -> Direction {
+  :up    => :down
+  :right => :left
+  :down  => :up
+  :left  => :right
+}
+
+pub data Grid { side: Int } where 1 <= side <= 1000
+
+pub fn Grid.size(self) -> Int { @side * @side }
+
+pub fn Grid.has(self, cell: Int) -> Bool { 0 <= cell < @size() }
+
+pub fn Grid.x(self, cell: Int) -> Int { cell % @side }
+
+pub fn Grid.y(self, cell: Int) -> Int { cell / @side }
+
+pub fn Grid.at(self, x: Int, y: Int) -> Int { y * @side + x }
+
+// Returns none if the step would leave the grid.
+pub fn Grid.step(self, cell: Int, direction: Direction) -> Int? {
+  (x, y) = (@x(cell) + direction.dx, @y(cell) + direction.dy)
+  if 0 <= x < @side and 0 <= y < @side { @at(x, y) } else { none }
+}
+
+pub fn Grid.neighbors(self, cell: Int) -> List<Int> {
+  Direction.all.filter_map(direction => @step(cell, direction))
+}
+
+pub fn Grid.are_neighbors(self, a: Int, b: Int) -> Bool {
+  @has(a) and @has(b) and (@x(a) - @x(b)).abs() + (@y(a) - @y(b)).abs() == 1
+}
+
+pub fn Grid.is_on_edge(self, cell: Int, edge: Direction) -> Bool {
+  match edge {
+    :up => @y(cell) == 0
+    :right => @x(cell) == @side - 1
+    :down => @y(cell) == @side - 1
+    :left => @x(cell) == 0
+  }
+}
+
+pub fn Grid.is_on_rim(self, cell: Int) -> Bool {
+  @is_on_edge(cell, :up)
+    or @is_on_edge(cell, :right)
+    or @is_on_edge(cell, :down)
+    or @is_on_edge(cell, :left)
+}
+
+// The cell of a coarser grid that covers this one, when the two are laid over each other.
+pub fn Grid.within(self, cell: Int, coarser: Grid) -> Int {
+  coarser.at(@x(cell) * coarser.side / @side, @y(cell) * coarser.side / @side)
+}
