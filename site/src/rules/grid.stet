@@ -36,8 +36,11 @@ pub fn Grid.neighbors(self, cell: Int) -> List<Int> {
   Direction.all.filter_map(direction => @step(cell, direction))
 }
 
+// How many steps apart two cells are.
+pub fn Grid.distance(self, a: Int, b: Int) -> Int { (@x(a) - @x(b)).abs() + (@y(a) - @y(b)).abs() }
+
 pub fn Grid.are_neighbors(self, a: Int, b: Int) -> Bool {
-  @has(a) and @has(b) and (@x(a) - @x(b)).abs() + (@y(a) - @y(b)).abs() == 1
+  @has(a) and @has(b) and @distance(a, b) == 1
 }
 
 pub fn Grid.is_on_edge(self, cell: Int, edge: Direction) -> Bool {

@@ -1,6 +1,7 @@
 // A spine is a line of blocks from the entrance to the exit. The rest of the picture hangs from it.
 import random { Rng }
 import ./blocks { Blocks }
+import ./grid { Grid }
 import ./strand { Strand }
 
 const painted_toll = 1
@@ -10,14 +11,39 @@ const bare_toll = 14
 // corridor.
 const toll_spread = 7
 
-// Keeps to the paint where it can.
-pub fn through_picture(blocks: Blocks, edit rng: Rng) -> List<Int> {
+// Keeps to the paint where it can, and calls at each stop in turn. Returns none if it shuts itself
+// in on the way.
+pub fn through_picture(blocks: Blocks, stops: [Int], edit rng: Rng) -> List<Int>? {
   var tolls = List<Int?>()
   for is_painted in blocks.is_painted {
     tolls.push(rng.below(toll_spread) + if is_painted { painted_toll } else { bare_toll })
   }
 
-  between_doors(blocks, tolls)
+  var line: List<Int> = [blocks.at_door(blocks.entrance)]
+  goals = stops + [blocks.at_door(blocks.exit)]
+  for goal in goals { tolls[goal] = none }
+  for goal in goals {
+    for block in line { tolls[block] = none }
+    tolls[goal] = 0
+    leg = try cheapest_line(blocks, tolls, line[line.size - 1], goal)
+    line.extend(leg[1..])
+  }
+
+  line
+}
+
+// Adds a stop at the place in the order where it makes the smallest detour.
+pub fn with_stop(blocks: Blocks, stops: [Int], stop: Int) -> List<Int> {
+  if stops.has(stop) { return stops }
+  calls = [blocks.at_door(blocks.entrance)] + stops + [blocks.at_door(blocks.exit)]
+  places = List.filled_by(stops.size + 1, i => i)
+  place = places.min_by(i => detour(blocks.grid, calls[i], stop, calls[i + 1]))
+    else panic("there's always one")
+  stops[..place] + [stop] + stops[place..]
+}
+
+fn detour(grid: Grid, from: Int, stop: Int, to: Int) -> Int {
+  grid.distance(from, stop) + grid.distance(stop, to) - grid.distance(from, to)
 }
 
 // Keeps to the frame, so it never cuts one part of the picture off from another.
@@ -27,10 +53,6 @@ pub fn along_frame(blocks: Blocks) -> List<Int> {
     tolls.push(if blocks.grid.is_on_rim(block) { 1 } else { none })
   }
 
-  between_doors(blocks, tolls)
-}
-
-fn between_doors(blocks: Blocks, tolls: [Int?]) -> List<Int> {
   cheapest_line(blocks, tolls, blocks.at_door(blocks.entrance), blocks.at_door(blocks.exit))
     else panic("the frame joins every pair of doors")
 }

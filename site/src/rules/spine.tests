@@ -11,8 +11,15 @@ test "a spine follows the paint, though a straight line is shorter" (seed: u8) {
   bowl = from_art("#................#\n#................#\n##################")
   blocks = with_doors(bowl, Door { edge: :left, along: 1 }, Door { edge: :right, along: 1 })
   var rng = random.new(seed)
-  spine = through_picture(blocks, edit rng)
+  spine = through_picture(blocks, [], edit rng) else panic("nothing is in the way")
   expect spine.filter(block => not blocks.is_painted[block]) == [board.at(0, 1), board.at(19, 1)]
+}
+
+test "a new stop goes where it's on the way" {
+  blocks = with_doors(Design(), Door { edge: :left, along: 5 }, Door { edge: :right, along: 5 })
+  (west, middle, east) = (board.at(3, 9), board.at(9, 9), board.at(15, 9))
+  expect with_stop(blocks, [west, east], middle) == [west, middle, east]
+  expect with_stop(blocks, [west, east], west) == [west, east]
 }
 
 test "a spine along the frame goes round the corner" {
