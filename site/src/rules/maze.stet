@@ -43,6 +43,14 @@ pub fn Maze.entrance(self) -> Int { @route[0] }
 
 pub fn Maze.exit(self) -> Int { @route[@route.size - 1] }
 
+pub fn Maze.is_on_route(self, cell: Int) -> Bool {
+  require @grid.has(cell)
+  claim result == @route.has(cell)
+
+  proof route_descends(self)
+  @route.get(@tree.depths[cell]) == cell
+}
+
 // Whether there's a passage between two cells.
 pub fn Maze.is_open(self, a: Int, b: Int) -> Bool {
   claim if result { @grid.are_neighbors(a, b) }

@@ -4,7 +4,11 @@ part of maze
 proof fn route_is_a_way(maze: Maze) {
   claim maze.is_way(maze.route, maze.entrance(), maze.exit())
 
-  prove every i in 0..maze.route.size { maze.tree.depths[maze.route[i]] == i }
+  route_descends(maze)
+}
+
+proof fn route_descends(maze: Maze) {
+  claim every i in 0..maze.route.size { maze.tree.depths[maze.route[i]] == i }
 }
 
 // A way from the entrance can't step up to a parent, since it has just come from there.

@@ -1,0 +1,78 @@
+// A maze that hides a design's picture. The preview, the game and the printout all draw from one.
+import random
+import ./dead_ends
+import ./design { Design, Door, board }
+import ./grid { Direction, Grid }
+import ./maze { Maze }
+import ./threading
+
+pub type Puzzle { pub readonly design: Design, pub readonly maze: Maze }
+  claim fits(@design, @maze)
+
+// The same design always gives the same puzzle.
+pub fn Puzzle.of(design: Design) -> Puzzle? {
+  claim (result is none) == design.is_blank()
+  claim if result is some(puzzle) { puzzle.design == design }
+
+  if design.is_blank() { return none }
+  maze = propose(design) else panic("the maze isn't sound")
+  if not fits(design, maze) { panic("the route doesn't fit the design") }
+  Puzzle { design, maze }
+}
+
+fn propose(design: Design) -> Maze? {
+  var rng = random.new(design.seed)
+  grid = design.detail.grid()
+  route = threading.thread(design, edit rng).cells()
+  Maze.of(grid, route, dead_ends.grow(grid, route, edit rng))
+}
+
+fn fits(design: Design, maze: Maze) -> Bool {
+  grid = maze.grid
+  grid == design.detail.grid()
+    and is_at_door(grid, maze.entrance(), design.entrance)
+    and is_at_door(grid, maze.exit(), design.exit)
+    and (every cell in 0..grid.size() {
+      maze.is_on_route(cell) or not design.is_painted_at(grid, cell)
+    })
+}
+
+fn is_at_door(grid: Grid, cell: Int, door: Door) -> Bool {
+  grid.within(cell, board) == door.square() and grid.is_on_edge(cell, door.edge)
+}
+
+pub fn Puzzle.is_painted(self, cell: Int) -> Bool { @design.is_painted_at(@maze.grid, cell) }
+
+// Where the route is outside the picture. An approach joins a door to the picture, and a link joins
+// two parts of it.
+pub data Detours { approaches: List<Int>, links: List<Int> }
+
+pub fn Puzzle.detours(self) -> Detours {
+  // The route is the picture and these detours, and nothing else.
+  claim every cell in 0..@maze.grid.size() {
+    @maze.route.has(cell)
+      == (@is_painted(cell) or result.approaches.has(cell) or result.links.has(cell))
+  }
+
+  claim every cell in result.approaches + result.links { not @is_painted(cell) }
+
+  route = @maze.route
+  first = route.find_where(cell => @is_painted(cell)) else route.size
+  last = route.find_last_where(cell => @is_painted(cell)) else route.size
+  var detours = Detours { approaches: [], links: [] }
+  for i, cell in route {
+    if @is_painted(cell) { continue }
+    if first < i < last { detours.links.push(cell) } else { detours.approaches.push(cell) }
+  }
+
+  detours
+}
+
+// The rim is walled too, apart from a gap at each door.
+pub fn Puzzle.has_wall(self, cell: Int, side: Direction) -> Bool {
+  match @maze.grid.step(cell, side) {
+    some(neighbor) => not @maze.is_open(cell, neighbor)
+    none => (cell, side) != (@maze.entrance(), @design.entrance.edge)
+      and (cell, side) != (@maze.exit(), @design.exit.edge)
+  }
+}

@@ -1,0 +1,55 @@
+import ./design { Detail }
+import ./pictures { Picture, from_art }
+import ./samples { Recipe }
+
+pub fn make(design: Design) -> Puzzle { Puzzle.of(design) else panic("the design is blank") }
+
+expect Puzzle.of(Design()) is none
+
+// Making a puzzle panics unless it keeps every rule, so these only have to make one.
+test "any design makes a puzzle" (recipe: Recipe) { _ = make(recipe.design()) }
+
+test "each picture makes a puzzle, at each detail" {
+  for picture in Picture.all {
+    var design = picture.design()
+    design.detail = each(Detail.roomy, Detail.fine)
+    _ = make(design)
+  }
+}
+
+test "a full board, a checkerboard and a speck make puzzles from any entrance" (entrance: Door) {
+  full = "##################\n".repeat(18)
+  checkers = "#.#.#.#.#.#.#.#.#.\n.#.#.#.#.#.#.#.#.#\n".repeat(9)
+  for art in [full, checkers, "#"] {
+    var design = from_art(art)
+    design.place_doors(entrance, Door { edge: :up, along: 1 })
+    _ = make(design)
+  }
+}
+
+test "another seed gives another maze" {
+  var design = Picture.cat.design()
+  before = make(design).maze
+  expect make(design).maze == before
+  design.seed = 1
+  expect make(design).maze != before
+}
+
+test "the way in and out are approaches, and the gap between two pieces is a link" {
+  var design = from_art("#######...########")
+  design.place_doors(Door { edge: :left, along: 1 }, Door { edge: :right, along: 1 })
+  detours = make(design).detours()
+  grid = design.detail.grid()
+  expect detours.approaches.map(cell => grid.x(cell)) == [0, 1, 38, 39]
+  expect detours.links.map(cell => grid.x(cell)) == [16, 17, 18, 19, 20, 21]
+}
+
+test "a maze whose route misses some paint, or a door, doesn't fit" {
+  design = Picture.cat.design()
+  maze = make(design).maze
+  var repainted = copy design
+  repainted.paint(board.at(17, 1), true)
+  var reversed = copy design
+  reversed.place_doors(design.exit, design.entrance)
+  expect fits(design, maze) and not fits(repainted, maze) and not fits(reversed, maze)
+}
