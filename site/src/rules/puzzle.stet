@@ -4,6 +4,7 @@ import ./dead_ends
 import ./design { Design, Door, board }
 import ./grid { Direction, Grid }
 import ./maze { Maze }
+import ./stirring
 import ./threading
 
 pub type Puzzle { pub readonly design: Design, pub readonly maze: Maze }
@@ -23,7 +24,9 @@ pub fn Puzzle.of(design: Design) -> Puzzle? {
 fn propose(design: Design) -> Maze? {
   var rng = random.new(design.seed)
   grid = design.detail.grid()
-  route = threading.thread(design, edit rng).cells()
+  var strand = threading.thread(design, edit rng)
+  stirring.stir(edit strand, design, edit rng)
+  route = strand.cells()
   Maze.of(grid, route, dead_ends.grow(grid, route, edit rng))
 }
 

@@ -7,13 +7,13 @@ pub fn make(design: Design) -> Puzzle { Puzzle.of(design) else panic("the design
 expect Puzzle.of(Design()) is none
 
 // Making a puzzle panics unless it keeps every rule, so these only have to make one.
-test "any design makes a puzzle" (recipe: Recipe) { _ = make(recipe.design()) }
+test "any design makes a puzzle" (recipe: Recipe) { expect Puzzle.of(recipe.design()) is not none }
 
 test "each picture makes a puzzle, at each detail" {
   for picture in Picture.all {
     var design = picture.design()
     design.detail = each(Detail.roomy, Detail.fine)
-    _ = make(design)
+    expect Puzzle.of(design) is not none
   }
 }
 
@@ -23,7 +23,7 @@ test "a full board, a checkerboard and a speck make puzzles from any entrance" (
   for art in [full, checkers, "#"] {
     var design = from_art(art)
     design.place_doors(entrance, Door { edge: :up, along: 1 })
-    _ = make(design)
+    expect Puzzle.of(design) is not none
   }
 }
 
@@ -52,4 +52,29 @@ test "a maze whose route misses some paint, or a door, doesn't fit" {
   var reversed = copy design
   reversed.place_doors(design.exit, design.entrance)
   expect fits(design, maze) and not fits(repainted, maze) and not fits(reversed, maze)
+}
+
+// The percentage of these cells' corridors that go round a corner.
+fn percent_turning(maze: Maze, cells: [Int]) -> Int {
+  ways = cells.map(cell => maze.grid.neighbors(cell).filter(other => maze.is_open(cell, other)))
+  corridors = ways.filter(ends => ends.size == 2)
+  turning = corridors.count(
+    ends => maze.grid.x(ends[0]) != maze.grid.x(ends[1])
+      and maze.grid.y(ends[0]) != maze.grid.y(ends[1])
+  )
+  100 * turning / corridors.size
+}
+
+fn all_cells(puzzle: Puzzle) -> List<Int> { List.filled_by(puzzle.maze.grid.size(), cell => cell) }
+
+test "the picture winds about as much as the dead ends round it" {
+  for picture in Picture.all {
+    var design = picture.design()
+    design.detail = each(Detail.roomy, Detail.fine)
+    puzzle = make(design)
+    inside = percent_turning(puzzle.maze, all_cells(puzzle).filter(cell => puzzle.is_painted(cell)))
+    outside =
+      percent_turning(puzzle.maze, all_cells(puzzle).filter(cell => not puzzle.is_painted(cell)))
+    expect (inside - outside).abs() <= 10
+  }
 }

@@ -5,7 +5,7 @@ pub type Strand {
   pub readonly grid: Grid,
   first: Int,
   pub readonly next: List<Int?>,
-  pub readonly previous: List<Int?>,
+  previous: List<Int?>,
 }
 
 pub fn Strand.new(grid: Grid, cells: [Int]) -> Strand {
@@ -42,6 +42,23 @@ pub fn Strand.bulge(edit self, a: Int, b: Int, toward: Direction) {
   @join(from, from + shift)
   @join(from + shift, to + shift)
   @join(to + shift, to)
+}
+
+// Swaps where two cells lead. If their steps run side by side in opposite directions, that cuts a
+// loop off the strand, or splices one back in.
+//
+//     a → ·     becomes     a   ·
+//                           ↓   ↑
+//     · ← b                 ·   b
+pub fn Strand.cross(edit self, a: Int, b: Int) {
+  (some(after_a), some(after_b)) = (@next[a], @next[b]) else panic("the strand ends there")
+  @join(a, after_b)
+  @join(b, after_a)
+}
+
+pub fn Strand.turns_at(self, cell: Int) -> Bool {
+  (some(before), some(after)) = (@previous[cell], @next[cell]) else return false
+  after - cell != cell - before
 }
 
 fn Strand.join(edit self, from: Int, to: Int) {
