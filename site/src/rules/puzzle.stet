@@ -23,11 +23,10 @@ pub fn Puzzle.of(design: Design) -> Puzzle? {
 
 fn propose(design: Design) -> Maze? {
   var rng = random.new(design.seed)
-  grid = design.detail.grid()
   var strand = threading.thread(design, edit rng)
   stirring.stir(edit strand, design, edit rng)
   route = strand.cells()
-  Maze.of(grid, route, dead_ends.grow(grid, route, edit rng))
+  Maze.of(strand.grid, route, dead_ends.grow(design, route, edit rng))
 }
 
 fn fits(design: Design, maze: Maze) -> Bool {

@@ -53,28 +53,3 @@ test "a maze whose route misses some paint, or a door, doesn't fit" {
   reversed.place_doors(design.exit, design.entrance)
   expect fits(design, maze) and not fits(repainted, maze) and not fits(reversed, maze)
 }
-
-// The percentage of these cells' corridors that go round a corner.
-fn percent_turning(maze: Maze, cells: [Int]) -> Int {
-  ways = cells.map(cell => maze.grid.neighbors(cell).filter(other => maze.is_open(cell, other)))
-  corridors = ways.filter(ends => ends.size == 2)
-  turning = corridors.count(
-    ends => maze.grid.x(ends[0]) != maze.grid.x(ends[1])
-      and maze.grid.y(ends[0]) != maze.grid.y(ends[1])
-  )
-  100 * turning / corridors.size
-}
-
-fn all_cells(puzzle: Puzzle) -> List<Int> { List.filled_by(puzzle.maze.grid.size(), cell => cell) }
-
-test "the picture winds about as much as the dead ends round it" {
-  for picture in Picture.all {
-    var design = picture.design()
-    design.detail = each(Detail.roomy, Detail.fine)
-    puzzle = make(design)
-    inside = percent_turning(puzzle.maze, all_cells(puzzle).filter(cell => puzzle.is_painted(cell)))
-    outside =
-      percent_turning(puzzle.maze, all_cells(puzzle).filter(cell => not puzzle.is_painted(cell)))
-    expect (inside - outside).abs() <= 10
-  }
-}

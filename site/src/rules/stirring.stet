@@ -7,22 +7,21 @@
 import random { Rng }
 import ./design { Design }
 import ./strand { Strand }
+import ./texture { textures }
 
 const stirs_per_cell = 20
 const longest_loop = 30
 
-// How much likelier a splice is for each corner that it adds. This matches the dead ends' winding.
-const corner_odds = 1.2
-
 pub fn stir(edit strand: Strand, design: Design, edit rng: Rng) {
   is_painted = List.filled_by(strand.grid.size(), cell => design.is_painted_at(strand.grid, cell))
+  texture = textures(design)
   cells = strand.cells().filter(cell => is_painted[cell])
   for _ in 0..cells.size * stirs_per_cell {
     cell = cells[rng.below(cells.size)]
     other = rng.choice(oncoming(strand, is_painted, cell)) else continue
     cut_off = stretch(strand, cell, other) else continue
     strand.cross(cell, other)
-    splice(edit strand, is_painted, cut_off, edit rng)
+    splice(edit strand, is_painted, cut_off, texture[cell].route_corner_odds, edit rng)
   }
 }
 
@@ -56,7 +55,13 @@ fn stretch(strand: Strand, from: Int, to: Int) -> List<Int>? {
   cells
 }
 
-fn splice(edit strand: Strand, is_painted: [Bool], cut_off: [Int], edit rng: Rng) {
+fn splice(
+  edit strand: Strand,
+  is_painted: [Bool],
+  cut_off: [Int],
+  corner_odds: F64,
+  edit rng: Rng,
+) {
   var places = List<(Int, Int)>(), weights = List<F64>()
   for cell in cut_off {
     for other in oncoming(strand, is_painted, cell) {
