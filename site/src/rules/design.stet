@@ -62,6 +62,14 @@ pub fn Design.is_hard(self, square: Square) -> Bool { @hard[square] }
 
 pub fn Design.is_blank(self) -> Bool { not @painted.has(true) }
 
+pub fn Design.painted_squares(self) -> List<Int> { squares_marked(@painted) }
+
+pub fn Design.hard_squares(self) -> List<Int> { squares_marked(@hard) }
+
+fn squares_marked(marks: [Bool]) -> List<Int> {
+  List.filled_by(marks.size, square => square).filter(square => marks[square])
+}
+
 // These two take a cell of any finer grid that's laid over the board.
 pub fn Design.is_painted_at(self, grid: Grid, cell: Int) -> Bool {
   @painted[grid.within(cell, board)]
