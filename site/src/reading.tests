@@ -12,10 +12,10 @@ fn spot(point: Str) -> Spot {
   (numbers[0], numbers[1])
 }
 
-// The cells that a line or a row of dots is drawn through, in order.
+// The cells that a line, a row of dots or a set of squares is drawn through, in order.
 pub fn cells_drawn(tab: BrowserTab, selector: Str) -> List<Spot> {
-  points = outline(tab, selector).replace("h0", "").replace("L", "M")
-  points.split('M').list()[1..].map(point => spot(point))
+  points = outline(tab, selector).replace("L", "M")
+  points.split('M').list()[1..].map(point => spot(point.cut('h').0))
 }
 
 // Each wall is kept as the two cells that it's between, the upper or left one first.

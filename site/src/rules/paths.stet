@@ -41,3 +41,12 @@ pub fn line(grid: Grid, cells: [Int]) -> Text {
 }
 
 fn middle(grid: Grid, cell: Int) -> Text { "{grid.x(cell)}.5 {grid.y(cell)}.5" }
+
+// A round cap makes each of these a dot.
+pub fn dots(grid: Grid, cells: [Int]) -> Text {
+  cells.map(cell => "M{middle(grid, cell)}h0").join("")
+}
+
+pub fn squares(grid: Grid, cells: [Int]) -> Text {
+  cells.map(cell => "M{grid.x(cell)} {grid.y(cell)}h1v1h-1z").join("")
+}

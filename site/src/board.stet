@@ -1,0 +1,75 @@
+// The coarse grid to paint on, with a preview of where the route will leave the picture.
+import ./rules/design { Door, Square, board }
+import ./rules/grid { Direction, opposite }
+import ./rules/paths
+import ./rules/puzzle { Puzzle }
+import ./studio
+
+fn square_under(event: PointerEvent) -> Square {
+  last = board.side - 1
+  x = (event.x / event.width * F64(board.side)).floor().to_int_clamped(0, last)
+  y = (event.y / event.height * F64(board.side)).floor().to_int_clamped(0, last)
+  board.at(x, y)
+}
+
+pub view Board() {
+  <svg
+    id="board"
+    viewBox="0 0 {board.side} {board.side}"
+    role="img"
+    aria-label="Drawing board"
+    on.pointerdown={if event.button == 0 { studio.begin_stroke(event.id, square_under(event)) }}
+    on.pointermove={studio.continue_stroke(event.id, square_under(event))}
+    on.pointerup={studio.end_stroke(event.id)}
+    on.pointercancel={studio.cancel_stroke(event.id)}
+  >
+    <defs>
+      <pattern id="ruling" width="1" height="1" patternUnits="userSpaceOnUse">
+        <path class="ruling" d="M0 0H1V1H0Z"/>
+      </pattern>
+      <pattern
+        id="hatching"
+        width=".25"
+        height=".25"
+        patternUnits="userSpaceOnUse"
+        patternTransform="rotate(45)"
+      >
+        <rect class="hatch" width=".09" height=".25"/>
+      </pattern>
+    </defs>
+    <rect class="frame" width={board.side} height={board.side}/>
+    <rect class="paper" x="1" y="1" width={board.side - 2} height={board.side - 2}/>
+    <path class="paint" d={paths.squares(board, studio.draft.painted_squares())}/>
+    <path class="hard" d={paths.squares(board, studio.draft.hard_squares())} fill="url(#hatching)"/>
+    <rect width={board.side} height={board.side} fill="url(#ruling)"/>
+    if studio.puzzle is some(puzzle) {
+      <g class="detours" class.stale={studio.draft != studio.design}><Detours puzzle={puzzle}/></g>
+    }
+    <DoorMark door={studio.draft.entrance} is_exit={false}/>
+    <DoorMark door={studio.draft.exit} is_exit={true}/>
+  </svg>
+}
+
+// There's a dot on each cell of the route that's outside the picture.
+view Detours(puzzle: Puzzle) {
+  grid = puzzle.maze.grid
+  detours = puzzle.detours()
+
+  <g transform="scale({F64(board.side) / F64(grid.side)})">
+    <path class="approaches" d={paths.dots(grid, detours.approaches)}/>
+    <path class="links" d={paths.dots(grid, detours.links)}/>
+  </g>
+}
+
+view DoorMark(door: Door, is_exit: Bool) {
+  heading = if is_exit { door.edge } else { opposite(door.edge) }
+  square = door.square()
+
+  <g
+    class={if is_exit { "door exit" } else { "door entrance" }}
+    transform="translate({board.x(square)}.5 {board.y(square)}.5) rotate({Int(heading) * 90})"
+  >
+    <rect x="-.5" y="-.5" width="1" height="1" rx=".2"/>
+    <path d="M0 .26V-.26M-.22 -.04L0 -.26L.22 -.04"/>
+  </g>
+}

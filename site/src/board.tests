@@ -1,0 +1,71 @@
+import test_tabs { css }
+import ./hands { open_cleared, painted, point, stroke }
+import ./reading { cells_drawn }
+
+with test_tabs
+
+test "a quick stroke paints every square on its way, and the eraser takes one out" {
+  tab = open_cleared()
+  stroke(tab, [(3, 5), (6, 5)])
+  expect painted(tab) == [(3, 5), (4, 5), (5, 5), (6, 5)]
+  tab.click("Erase")
+  stroke(tab, [(4, 5)])
+  expect painted(tab) == [(3, 5), (5, 5), (6, 5)]
+}
+
+test "a stroke that runs off the board stops at the frame, and ends when it's let go" {
+  tab = open_cleared()
+  stroke(tab, [(17, 2), (25, 2)])
+  point(tab, (9, 9))
+  expect painted(tab) == [(17, 2), (18, 2)]
+}
+
+test "each stroke is one step to undo, and one that changes nothing is none" {
+  tab = open_cleared()
+  stroke(tab, [(3, 5), (4, 5)])
+  stroke(tab, [(8, 8), (8, 9)])
+  stroke(tab, [(8, 8)])
+  tab.click("Undo")
+  expect painted(tab) == [(3, 5), (4, 5)]
+  tab.click("Redo")
+  expect painted(tab).size == 4 and tab.is_disabled("Redo")
+}
+
+test "a touch that's interrupted leaves no mark, and nor does a second finger" {
+  tab = open_cleared()
+  tab.finger_down(css("#board"), 3.5, 3.5)
+  tab.cancel_touch()
+  expect painted(tab) == []
+  tab.finger_down(css("#board"), 5.5, 5.5)
+  tab.finger_down(css("#board"), 12.5, 12.5, finger: 2)
+  tab.finger_move(css("#board"), 14.5, 12.5, finger: 2)
+  tab.finger_up(finger: 2)
+  tab.finger_move(css("#board"), 6.5, 5.5)
+  tab.finger_up()
+  expect painted(tab) == [(5, 5), (6, 5)]
+}
+
+test "a door is dragged round the frame without painting" {
+  tab = open_cleared()
+  stroke(tab, [(0, 4), (5, 3), (9, 1)])
+  expect tab.attribute(css(".door.entrance"), "transform") == "translate(9.5 0.5) rotate(180)"
+  expect painted(tab) == []
+}
+
+test "the exit tool moves the exit, but not onto the entrance" {
+  tab = open_cleared()
+  tab.click("Exit")
+  stroke(tab, [(0, 6), (0, 4)])
+  expect tab.attribute(css(".door.exit"), "transform") == "translate(0.5 5.5) rotate(270)"
+}
+
+test "the mirror and the harder brush show on the board" {
+  tab = open_cleared()
+  tab.click("Mirror")
+  stroke(tab, [(3, 5)])
+  expect painted(tab) == [(3, 5), (16, 5)]
+  tab.click("Mirror")
+  tab.click("Harder")
+  stroke(tab, [(19, 19)])
+  expect cells_drawn(tab, "#board .hard") == [(18, 18), (19, 18), (18, 19), (19, 19)]
+}

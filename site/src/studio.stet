@@ -1,0 +1,71 @@
+// The design that's being worked on, and the tool in hand.
+import extra/undo
+import ./rules/design { Design, Square }
+import ./rules/pictures { Picture }
+import ./rules/puzzle { Puzzle }
+import ./rules/tools { Tool }
+
+// A stroke works on a draft, so the maze is only remade once, when the stroke ends.
+type Stroke { pointer: Int, tool: Tool, last: Square, draft: Design }
+
+pub var design = Picture.cat.design()
+pub var tool = Tool.paint
+pub var is_mirrored = false
+var history = undo.History<Design>.new(max_steps: 200)
+var stroke: Stroke? = none
+
+pub live puzzle = Puzzle.of(@design)
+pub live draft = @stroke?.draft else @design
+pub live can_undo = @history.can_undo()
+pub live can_redo = @history.can_redo()
+
+pub fn pick(chosen: Tool) { @tool = chosen }
+
+pub fn toggle_mirror() { @is_mirrored = not @is_mirrored }
+
+// Only the first pointer draws, so a second finger or a resting palm leaves no mark.
+pub fn begin_stroke(pointer: Int, square: Square) {
+  if @stroke is some(other) and other.pointer != pointer { return }
+  held = @tool.for_press(@design, square)
+  var marked = @design
+  held.use(edit marked, square, @is_mirrored)
+  @stroke = Stroke { pointer, tool: held, last: square, draft: marked }
+}
+
+pub fn continue_stroke(pointer: Int, square: Square) {
+  if edit @stroke is some(current) and current.pointer == pointer and current.last != square {
+    current.tool.drag(edit current.draft, current.last, square, @is_mirrored)
+    current.last = square
+  }
+}
+
+pub fn end_stroke(pointer: Int) {
+  if @stroke is some(current) and current.pointer == pointer { change_to(current.draft) }
+}
+
+pub fn cancel_stroke(pointer: Int) {
+  if @stroke?.pointer == pointer { @stroke = none }
+}
+
+pub fn clear() {
+  var blank = Design()
+  blank.place_doors(@design.entrance, @design.exit)
+  blank.detail = @design.detail
+  change_to(blank)
+}
+
+pub fn step_back() {
+  // In the middle of a stroke, that stroke is what's taken back.
+  if @stroke.take() is none { @history.undo(edit @design) }
+}
+
+pub fn step_forward() {
+  @stroke = none
+  @history.redo(edit @design)
+}
+
+// Makes one step for Undo.
+fn change_to(take changed: Design) {
+  @stroke = none
+  if changed != @design { @history.record(replace(edit @design, changed)) }
+}
