@@ -19,7 +19,7 @@
 }
 
 @media screen {
-  body { background: light-dark(#faf4e8, #1c1917); }
+  :root, body { background: light-dark(#faf4e8, #1c1917); }
 }
 
 .sheet {

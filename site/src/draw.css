@@ -47,6 +47,68 @@
   font-size: 0.875rem;
 }
 
+.legend {
+  display: flex;
+  flex-wrap: wrap;
+  gap: 0.25rem 1.25rem;
+  margin: -0.25rem 0 0;
+  padding: 0;
+  list-style: none;
+  font-size: 0.8rem;
+}
+
+.legend li {
+  display: flex;
+  align-items: center;
+  gap: 0.4rem;
+  margin: 0;
+}
+
+.swatch {
+  width: 1.5rem;
+  height: 0.875rem;
+  border-radius: 3px;
+  background: radial-gradient(circle, var(--dot) 2.5px, var(--paper) 3px) 0 0 / 0.5rem 100%;
+}
+
+.swatch.approach { --dot: var(--approach); }
+.swatch.bridge { --dot: var(--link); }
+
+.swatch.hard {
+  background: repeating-linear-gradient(135deg, var(--hard) 0 1.5px, var(--paper) 1.5px 5px);
+}
+
+.gallery {
+  display: flex;
+  align-items: center;
+  gap: 0.4rem;
+  font-size: 0.875rem;
+}
+
+.gallery span {
+  margin-inline-end: 0.25rem;
+  white-space: nowrap;
+}
+
+.gallery button {
+  flex: 0 1 3.25rem;
+  min-width: 0;
+  padding: 0.125rem;
+  border-radius: 8px;
+  background: var(--paper);
+  box-shadow: 0 0 0 1px rgb(70 45 10 / 0.15);
+  color: var(--ink);
+}
+
+.gallery button:hover { color: var(--crayon); }
+
+.gallery svg {
+  display: block;
+  width: 100%;
+  height: auto;
+  fill: currentColor;
+}
+
 @media (width < 56rem) {
   .workbench {
     grid-template-columns: minmax(0, 36rem);

@@ -1,7 +1,10 @@
 // The first screen, with the tools, the board and the maze that it makes.
 import icons { Icon }
-import ./board { Board }
-import ./maze_art { MazeArt }
+import ./easel { Easel }
+import ./preview { Preview }
+import ./rules/design { board }
+import ./rules/paths
+import ./rules/pictures { Picture }
 import ./rules/tools { Tool }
 import ./studio
 
@@ -29,23 +32,12 @@ pub view DrawScreen() {
         </button>
         <button class="ghost" on.click={studio.clear()}><Icon name={icons.file}/>"Clear"</button>
       </header>
-      <div class="sheet"><Board/></div>
+      <div class="sheet"><Easel/></div>
       <p class="hint">{studio.tool.hint}</p>
+      <Legend/>
+      <Gallery/>
     </section>
-    <section class="panel" aria-label="Your maze">
-      <header><h2>"Your maze"</h2></header>
-      if studio.puzzle is some(puzzle) {
-        <div class="sheet">
-          <MazeArt
-            puzzle={puzzle}
-            trail={puzzle.maze.route}
-            id="preview"
-            role="img"
-            aria-label="The maze"
-          />
-        </div>
-      }
-    </section>
+    <Preview/>
   </div>
 }
 
@@ -78,8 +70,29 @@ view Toolbox() {
       aria-pressed={studio.is_mirrored}
       on.click={studio.toggle_mirror()}
     >
-      <Icon name={icons.flip_horizontal_2}/>
+      <Icon name={icons.flip_vertical_2}/>
       "Mirror"
     </button>
+  </div>
+}
+
+view Legend() {
+  <ul class="legend" aria-label="Key">
+    <li><span class="swatch approach"></span>"Way in and out"</li>
+    <li><span class="swatch bridge"></span>"Link between pieces"</li>
+    <li><span class="swatch hard"></span>"Harder"</li>
+  </ul>
+}
+
+view Gallery() {
+  <div class="gallery" role="group" aria-label="Pictures to start from">
+    <span>"Or start from"</span>
+    for picture in Picture.all {
+      <button class="plain" aria-label={picture.label} on.click={studio.open_picture(picture)}>
+        <svg viewBox="0 0 {board.side} {board.side}" aria-hidden="true">
+          <path d={paths.squares(board, picture.design().painted_squares())}/>
+        </svg>
+      </button>
+    }
   </div>
 }

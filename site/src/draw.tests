@@ -1,4 +1,4 @@
-import test_tabs { BrowserTab }
+import test_tabs { BrowserTab, open_tab }
 import ./hands { open_cleared, painted, stroke }
 import ./reading { cells_drawn, maze_drawn }
 
@@ -25,4 +25,27 @@ test "the route is the paint, the approaches and the links that the board shows"
   stroke(tab, [(14, 12), (14, 15)])
   expect_rules_kept(tab)
   expect cells_drawn(tab, "#board .links") != []
+}
+
+test "each ready-made picture keeps the rules, at each detail" {
+  tab = open_tab("/")
+  tab.click("Fine")
+  for side in [80, 40] {
+    for picture in Picture.all {
+      tab.click(picture.label)
+      expect maze_drawn(tab, "#preview").side == side
+      expect_rules_kept(tab)
+    }
+
+    tab.click("Roomy")
+  }
+}
+
+test "opening a picture can be undone" {
+  tab = open_tab("/")
+  cat = painted(tab)
+  tab.click("Rocket")
+  expect painted(tab)[..2] == [(9, 1), (10, 1)]
+  tab.click("Undo")
+  expect painted(tab) == cat
 }

@@ -1,6 +1,6 @@
 // The design that's being worked on, and the tool in hand.
 import extra/undo
-import ./rules/design { Design, Square }
+import ./rules/design { Design, Detail, Square, seed_count }
 import ./rules/pictures { Picture }
 import ./rules/puzzle { Puzzle }
 import ./rules/tools { Tool }
@@ -52,6 +52,25 @@ pub fn clear() {
   blank.place_doors(@design.entrance, @design.exit)
   blank.detail = @design.detail
   change_to(blank)
+}
+
+pub fn open_picture(picture: Picture) {
+  var opened = picture.design()
+  opened.detail = @design.detail
+  change_to(opened)
+}
+
+pub fn set_detail(detail: Detail) {
+  var changed = @design
+  changed.detail = detail
+  change_to(changed)
+}
+
+// Any seed but the present one will do.
+pub fn shuffle() {
+  var changed = @design
+  changed.seed = (changed.seed + 1 + Random.below(seed_count - 1)) % seed_count
+  change_to(changed)
 }
 
 pub fn step_back() {

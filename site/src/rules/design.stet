@@ -5,8 +5,10 @@ import ./grid { Direction, Grid }
 // always get round the picture.
 pub const board = Grid { side: 20 }
 
+pub const seed_count = 65_536
+
 pub type Square = Int where 0 <= it < 400
-pub type Seed = Int where 0 <= it < 65_536
+pub type Seed = Int where 0 <= it < seed_count
 
 // A door is in a square of the frame, but not in a corner.
 pub data Door { edge: Direction, along: Int } where 1 <= along <= 18

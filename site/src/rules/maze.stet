@@ -58,6 +58,25 @@ pub fn Maze.is_open(self, a: Int, b: Int) -> Bool {
   @grid.has(a) and @grid.has(b) and a != b and (@tree.parents[a] == b or @tree.parents[b] == a)
 }
 
+// The cells that are one step from this one, with no wall between.
+pub fn Maze.passages(self, cell: Int) -> List<Int> {
+  @grid.neighbors(cell).filter(neighbor => @is_open(cell, neighbor))
+}
+
+// How many passages lead off the route.
+pub fn Maze.count_wrong_turns(self) -> Int {
+  @route.sum(cell => @passages(cell).count(other => not @is_on_route(other)))
+}
+
+pub fn Maze.count_dead_ends(self) -> Int {
+  var count = 0
+  for cell in 0..@grid.size() {
+    if @passages(cell).size == 1 and not @is_on_route(cell) { count += 1 }
+  }
+
+  count
+}
+
 // A way goes from cell to cell through passages, and never comes to the same cell twice.
 pub spec fn Maze.is_way(self, cells: [Int], from: Int, to: Int) -> Bool {
   cells.size > 0

@@ -9,8 +9,13 @@ pub type Strand {
 }
 
 pub fn Strand.new(grid: Grid, cells: [Int]) -> Strand {
-  unlinked = List<Int?>.filled(grid.size(), none)
-  var strand = Strand { grid, first: cells[0], next: unlinked, previous: unlinked }
+  var strand = Strand {
+    grid,
+    first: cells[0],
+    next: List.filled(grid.size(), none),
+    previous: List.filled(grid.size(), none),
+  }
+
   for i in 1..cells.size { strand.join(cells[i - 1], cells[i]) }
   strand
 }

@@ -3,14 +3,10 @@ import ./maze { Maze }
 import ./pictures { Picture }
 import ./puzzle { Puzzle, make }
 
-fn passages(maze: Maze, cell: Int) -> List<Int> {
-  maze.grid.neighbors(cell).filter(other => maze.is_open(cell, other))
-}
-
 // The percentage of these cells' corridors that go round a corner.
 fn percent_turning(maze: Maze, cells: [Int]) -> Int {
   grid = maze.grid
-  corridors = cells.map(cell => passages(maze, cell)).filter(ends => ends.size == 2)
+  corridors = cells.map(cell => maze.passages(cell)).filter(ends => ends.size == 2)
   turning = corridors.count(
     ends => grid.x(ends[0]) != grid.x(ends[1]) and grid.y(ends[0]) != grid.y(ends[1])
   )
@@ -18,7 +14,7 @@ fn percent_turning(maze: Maze, cells: [Int]) -> Int {
 }
 
 fn count_forks(maze: Maze, cells: [Int]) -> Int {
-  cells.count(cell => passages(maze, cell).size > 2)
+  cells.count(cell => maze.passages(cell).size > 2)
 }
 
 fn cells_where(puzzle: Puzzle, holds: fn(Int) -> Bool) -> List<Int> {

@@ -12,7 +12,7 @@ fn square_under(event: PointerEvent) -> Square {
   board.at(x, y)
 }
 
-pub view Board() {
+pub view Easel() {
   <svg
     id="board"
     viewBox="0 0 {board.side} {board.side}"
