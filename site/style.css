@@ -45,3 +45,8 @@
   margin-inline-end: auto;
   font-size: 1.15rem;
 }
+
+h2 {
+  margin: 0;
+  font-family: var(--font-heading);
+}

@@ -15,6 +15,7 @@ fn expect_rules_kept(tab: BrowserTab) {
   shape = maze.cells().filter(((x, y)) => squares.has((x / scale, y / scale)))
   detours = cells_drawn(tab, "#board .approaches") + cells_drawn(tab, "#board .links")
   expect answer.sorted() == (shape + detours).sorted()
+  expect cells_drawn(tab, "#preview .picture").sorted() == shape.sorted()
 }
 
 test "the route is the paint, the approaches and the links that the board shows" {

@@ -3,8 +3,7 @@
   width: 100%;
 }
 
-.walls,
-.trail {
+path:not(.arrow, .picture) {
   fill: none;
   stroke-linecap: round;
   stroke-linejoin: round;
@@ -21,7 +20,26 @@
 
 .trail {
   stroke: var(--crayon);
+  stroke-width: 0.4;
+}
+
+.trail.broad {
   stroke-width: 1;
+}
+
+.picture {
+  fill: var(--crayon);
+}
+
+.tip,
+.halo {
+  stroke: var(--link);
+  stroke-width: 0.8;
+}
+
+.halo {
+  stroke-width: 2.6;
+  opacity: 0.25;
 }
 
 .arrow {

@@ -9,7 +9,7 @@ const three = Grid { side: 3 }
 const route: List<Int> = [0, 1, 4, 5, 8]
 const tree = Tree { parents: [0, 0, 5, 4, 1, 4, 3, 6, 5], depths: [0, 1, 4, 3, 2, 3, 4, 5, 4] }
 
-fn small_maze() -> Maze {
+pub fn small_maze() -> Maze {
   Maze.of(three, route, tree) else panic("the sample is sound")
 }
 

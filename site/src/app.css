@@ -1,0 +1,62 @@
+.page {
+  padding: 0 1rem 1rem;
+}
+
+.masthead {
+  display: flex;
+  flex-wrap: wrap;
+  align-items: center;
+  justify-content: space-between;
+  gap: 0.75rem 1.5rem;
+  max-width: 70.5rem;
+  margin-inline: auto;
+  padding-block: 1rem;
+}
+
+.name {
+  display: flex;
+  align-items: center;
+  gap: 0.75rem;
+}
+
+.name svg {
+  flex: none;
+  width: 2.75rem;
+  height: 2.75rem;
+}
+
+.name rect { fill: var(--ink); }
+
+.name path {
+  fill: none;
+  stroke: var(--crayon);
+  stroke-width: 3;
+  stroke-linejoin: round;
+}
+
+.name h1 { font-size: 1.5rem; }
+
+.name p {
+  margin: 0;
+  color: var(--muted-foreground);
+  font-size: 0.875rem;
+}
+
+.masthead :global([role="tab"]) {
+  justify-content: center;
+  min-width: 5.5rem;
+  font-size: 1.05rem;
+  font-weight: 600;
+}
+
+main :global([role="tabpanel"]) {
+  margin: 0;
+  padding: 0;
+}
+
+@media (width < 40rem) {
+  .masthead :global([role="tablist"]),
+  .masthead :global([role="tab"]) {
+    flex: 1 1 100%;
+  }
+}

@@ -1,0 +1,26 @@
+import ./maze { small_maze }
+import ./pictures { Picture }
+import ./puzzle { make }
+
+test "the tip follows the pointer round bends, but only so far" {
+  expect toward(small_maze(), 0, 7) == 7
+  maze = make(Picture.cat.design()).maze
+  expect maze.way_to(toward(maze, maze.entrance(), maze.exit())).size <= 6
+}
+
+test "a slide stops at a wall or a fork" {
+  maze = small_maze()
+  expect slide(maze, 0, :down) == 0
+  expect slide(maze, 0, :right) == 1
+  expect slide(maze, 3, :right) == 4
+  expect slide(maze, 4, :right) == 5
+}
+
+test "a hint from a dead end goes twelve cells past the wrong turn" {
+  maze = make(Picture.cat.design()).maze
+  for i, cell in maze.route {
+    for other in maze.passages(cell).filter(other => not maze.route.has(other)) {
+      expect hint(maze, other) == (maze.route.get(i + 12) else maze.exit())
+    }
+  }
+}

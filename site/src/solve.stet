@@ -1,0 +1,126 @@
+// The screen for tracing a way through the maze.
+import icons { Icon }
+import extra/zoomable { Zoomable }
+import ./maze_art { MazeArt, cell_under }
+import ./rules/design { Design }
+import ./rules/grid { Direction }
+import ./rules/puzzle { Puzzle }
+import ./rules/tracing
+
+// A press this near the tip, as a share of the maze's width, picks up the pencil. Any other pans.
+const grip = 8
+
+// It's kept while another screen shows, but only counts for the design that it was made in.
+var progress: (Design, Int)? = none
+
+pub fn direction_of(key: Str) -> Direction? {
+  match key {
+    "ArrowUp" => :up
+    "ArrowRight" => :right
+    "ArrowDown" => :down
+    "ArrowLeft" => :left
+    else => none
+  }
+}
+
+pub view SolveScreen(puzzle: Puzzle, children: view()) {
+  live maze = puzzle.maze
+  live tip = if @progress is some((design, cell)) and design == puzzle.design {
+    cell
+  } else {
+    @maze.entrance()
+  }
+
+  live trail = @maze.way_to(@tip)
+  live is_solved = @tip == @maze.exit()
+  var pencil: Int? = none
+
+  fn move_to(cell: Int) {
+    if not @is_solved { @progress = (puzzle.design, cell) }
+  }
+
+  fn press(event: PointerEvent) {
+    cell = cell_under(event, @maze.grid)
+    is_near = @maze.grid.distance(cell, @tip) <= @maze.grid.side / grip
+    if @is_solved or event.button != 0 or not is_near { return }
+    event.stop_propagation()
+    @pencil = event.id
+    drag(event)
+  }
+
+  fn drag(event: PointerEvent) {
+    if @pencil == event.id {
+      move_to(tracing.toward(@maze, @tip, cell_under(event, @maze.grid)))
+    }
+  }
+
+  fn let_go(event: PointerEvent) {
+    if @pencil == event.id { @pencil = none }
+  }
+
+  fn steer(event: KeyEvent) {
+    direction = direction_of(event.key) else return
+    event.prevent_default()
+    event.stop_propagation()
+    move_to(tracing.slide(@maze, @tip, direction))
+  }
+
+  <div class="solving" on.keydown={steer(event)}>
+    <div class="sheet">
+      <Zoomable label="Zoom in on the maze">
+        <MazeArt
+          puzzle={puzzle}
+          trail={@trail}
+          is_solving={not @is_solved}
+          id="game"
+          role="application"
+          aria-label="The maze. The arrow keys move through it."
+          tabindex="0"
+          on.keydown={steer(event)}
+          on.pointerdown={press(event)}
+          on.pointermove={drag(event)}
+          on.pointerup={let_go(event)}
+          on.pointercancel={let_go(event)}
+        />
+      </Zoomable>
+    </div>
+    <aside>
+      <Progress percent={tracing.percent_found(puzzle, @trail)} is_solved={@is_solved}/>
+      <div class="row">
+        <button disabled={@is_solved} on.click={move_to(tracing.hint(@maze, @tip))}>
+          <Icon name={icons.lightbulb}/>
+          "Hint"
+        </button>
+        <button
+          disabled={@trail.size == 1}
+          on.click={
+            @progress = none
+            Window.focus("game")
+          }
+        >
+          <Icon name={icons.rotate_ccw}/>
+          "Start over"
+        </button>
+      </div>
+      children()
+    </aside>
+  </div>
+}
+
+view Progress(percent: Int, is_solved: Bool) {
+  <div class="words" role="status">
+    if is_solved {
+      <h2 class="solved"><Icon name={icons.party_popper}/>"You found it!"</h2>
+      <p>"The one way through drew the whole picture."</p>
+    } else {
+      <h2>"What’s hiding in here?"</h2>
+      <p>
+        "Drag the pink dot from the green arrow to the blue one, or use the arrow keys. Go back to rub out a wrong turn."
+      </p>
+    }
+  </div>
+  <label class="found">
+    "{percent}% of the picture found"
+    <progress max="100" value={percent}></progress>
+  </label>
+}

@@ -1,0 +1,97 @@
+import test_tabs { BrowserTab, css, open_tab }
+import ./hands { open_cleared, stroke }
+import ./reading { Spot, cells_drawn, maze_drawn }
+
+with test_tabs
+
+fn trail(tab: BrowserTab) -> List<Spot> { cells_drawn(tab, "#game .trail") }
+
+fn point(tab: BrowserTab, cell: Spot) {
+  tab.point_at(css("#game"), F64(cell.0) + 0.5, F64(cell.1) + 0.5)
+}
+
+fn key_toward(from: Spot, to: Spot) -> Str {
+  if to.0 != from.0 {
+    return if to.0 > from.0 { "right" } else { "left" }
+  }
+
+  if to.1 > from.1 { "down" } else { "up" }
+}
+
+// Opens a short maze to solve, whose picture has 16 cells. Returns its route too.
+fn open_small() -> (BrowserTab, List<Spot>) {
+  tab = open_cleared()
+  stroke(tab, [(19, 17), (19, 1), (0, 1), (0, 7)])
+  stroke(tab, [(2, 4), (2, 7)])
+  tab.click("Solve")
+  (tab, maze_drawn(tab, "#game").solve(trail(tab)[0]))
+}
+
+test "dragging along the route uncovers the picture, and then the maze is solved" {
+  (tab, route) = open_small()
+  point(tab, route[0])
+  tab.pointer_down()
+  for i, cell in route {
+    point(tab, cell)
+    found = route[..i + 1].count(((x, y)) => x / 2 == 2 and 4 <= y / 2 <= 7)
+    expect trail(tab) == route[..i + 1]
+    expect tab.texts(css(".found")) == ["{100 * found / 16}% of the picture found"]
+  }
+
+  // Wandering on past the exit doesn't undo the win.
+  point(tab, route[route.size - 3])
+  tab.pointer_up()
+  expect tab.is_visible("You found it!") and tab.is_disabled("Hint")
+  expect cells_drawn(tab, "#game .picture").size == 16
+  tab.click("Start over")
+  expect trail(tab) == route[..1] and not tab.is_visible("You found it!")
+}
+
+test "going back rubs the trail out, and nothing is drawn once the pencil is let go" {
+  (tab, route) = open_small()
+  point(tab, route[0])
+  tab.pointer_down()
+  for i in [3, 6, 2] { point(tab, route[i]) }
+  tab.pointer_up()
+  point(tab, route[4])
+  expect trail(tab) == route[..3]
+}
+
+test "the arrow keys solve it too" {
+  (tab, route) = open_small()
+  tab.focus(css("#game"))
+  for _ in route {
+    done = trail(tab).size
+    if done < route.size { tab.press(key_toward(route[done - 1], route[done])) }
+  }
+
+  expect trail(tab) == route and tab.is_visible("You found it!")
+}
+
+test "the pencil follows the pointer when the maze is zoomed in" {
+  tab = open_tab("/")
+  answer = cells_drawn(tab, "#preview .trail")
+  tab.click("Solve")
+  for _ in 0..12 { tab.click("Hint") }
+  tab.click("Zoom in")
+  point(tab, answer[144])
+  tab.pointer_down()
+  point(tab, answer[147])
+  tab.pointer_up()
+  expect trail(tab) == answer[..148]
+}
+
+test "a trail is kept across screens, until the maze changes" {
+  tab = open_tab("/")
+  for step in ["Solve", "Hint", "Draw", "Solve"] { tab.click(step) }
+  expect trail(tab).size == 13
+  for step in ["Draw", "Shuffle", "Solve"] { tab.click(step) }
+  expect trail(tab).size == 1
+}
+
+test "with nothing painted, there's a way back to the board" {
+  tab = open_cleared()
+  tab.click("Solve")
+  tab.click("Paint a picture")
+  expect tab.is_visible(css("#board"))
+}
