@@ -5,6 +5,7 @@
 :root {
   --radius: 10px;
   --font-heading: ui-rounded, "Iowan Old Style", Georgia, serif;
+  --lift: 0 0 0 1px rgb(70 45 10 / 0.1), 0 6px 18px -6px rgb(70 45 10 / 0.25);
 
   /* A maze is always dark ink on light paper, even when the page around it is dark. */
   --paper: #fffdf8;
@@ -18,6 +19,8 @@
   --exit: #2f62d8;
 }
 
+@page { margin: 12mm; }
+
 @media screen {
   :root, body { background: light-dark(#faf4e8, #1c1917); }
 }
@@ -25,7 +28,7 @@
 .sheet {
   border-radius: var(--radius);
   background: var(--paper);
-  box-shadow: 0 0 0 1px rgb(70 45 10 / 0.1), 0 6px 18px -6px rgb(70 45 10 / 0.25);
+  box-shadow: var(--lift);
 }
 
 .panel {

@@ -60,3 +60,9 @@ main :global([role="tabpanel"]) {
     flex: 1 1 100%;
   }
 }
+
+@media print {
+  .page { padding: 0; }
+
+  .page:has(:global(#printout)) > :is(.masthead, main) { display: none; }
+}

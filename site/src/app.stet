@@ -1,11 +1,13 @@
 import widgets/tabs
 import ./draw { DrawScreen }
+import ./printing { PrintScreen, Printout }
 import ./solve { SolveScreen }
 import ./studio
 
 table Screen | label: Str {
   draw       | "Draw"
   solve      | "Solve"
+  print      | "Print"
 }
 
 var screen = Screen.draw
@@ -27,6 +29,9 @@ view Page() {
     <main>
       <tabs.Panel id="screens"><CurrentScreen/></tabs.Panel>
     </main>
+    if studio.puzzle is some(puzzle) {
+      <Printout puzzle={puzzle} title={printing.heading} shown={printing.pages}/>
+    }
   </div>
 }
 
@@ -47,6 +52,7 @@ view CurrentScreen() {
   match (@screen, studio.puzzle) {
     (:draw, _) => <DrawScreen/>
     (:solve, some(puzzle)) => <SolveScreen puzzle={puzzle}></SolveScreen>
+    (:print, some(puzzle)) => <PrintScreen puzzle={puzzle}/>
     (_, none) => <NothingYet/>
   }
 }

@@ -1,0 +1,81 @@
+.print-room {
+  display: grid;
+  grid-template-columns: 16rem minmax(0, 1fr);
+  align-items: start;
+  gap: 2.5rem;
+  max-width: 70.5rem;
+  margin: 1.5rem auto 0;
+}
+
+form h2 { font-size: 1.6rem; }
+
+.proofs {
+  display: grid;
+  grid-template-columns: repeat(auto-fit, minmax(16rem, 25rem));
+  justify-content: center;
+  gap: 1.5rem;
+}
+
+/* A sheet's sizes are shares of its width, so that it looks the same on the screen as on paper. */
+.paper {
+  container-type: inline-size;
+  margin: 0;
+  color: var(--ink);
+  text-align: center;
+}
+
+.paper h3 {
+  margin: 0;
+  color: inherit;
+  font: 700 5.5cqw/1.2 var(--font-heading);
+  overflow-wrap: anywhere;
+}
+
+.paper p {
+  max-width: 70cqw;
+  margin: 2cqw auto 1cqw;
+  font-size: 2.6cqw;
+  line-height: 1.4;
+  overflow-wrap: anywhere;
+}
+
+.paper .guess {
+  display: flex;
+  gap: 2cqw;
+  margin-top: 3cqw;
+  font: 600 3.6cqw/1.2 var(--font-heading);
+}
+
+.guess span {
+  flex: 1;
+  border-bottom: 1px solid;
+}
+
+.proofs .paper {
+  aspect-ratio: 210 / 297;
+  padding: 2.5rem 1.25rem 1rem;
+  background: white;
+  box-shadow: var(--lift);
+}
+
+#printout { display: none; }
+
+@media (width < 56rem) {
+  .print-room {
+    grid-template-columns: minmax(0, 1fr);
+    margin-top: 0.5rem;
+  }
+}
+
+@media print {
+  #printout { display: block; }
+
+  /* This fits within the margins of both A4 and Letter. */
+  .paper {
+    width: min(100%, 186mm);
+    margin-inline: auto;
+    break-inside: avoid;
+  }
+
+  .paper + .paper { break-before: page; }
+}

@@ -1,0 +1,74 @@
+// The printed sheets, and the screen that sets them up.
+import icons { Icon }
+import ./maze_art { MazeArt }
+import ./rules/puzzle { Puzzle }
+
+pub const usual_heading = "What’s hiding in this maze?"
+
+pub table Pages | label: Str                | has_maze: Bool | has_answer: Bool {
+  both          | "The maze and its answer" | true           | true
+  maze          | "Just the maze"           | true           | false
+  answer        | "Just the answer"         | false          | true
+}
+
+pub var pages = Pages.both
+var typed_heading = ""
+
+pub live heading = if @typed_heading.is_blank() { usual_heading } else { @typed_heading.trim() }
+
+pub view PrintScreen(puzzle: Puzzle) {
+  <div class="print-room">
+    <form on.submit={Window.print()}>
+      <h2>"Put it on paper"</h2>
+      <label>
+        "Heading"
+        <input maxlength="60" placeholder={usual_heading} value={edit @typed_heading}/>
+        <small>"Don’t give the picture away!"</small>
+      </label>
+      <fieldset>
+        <legend>"What to print"</legend>
+        for choice in Pages.all {
+          <label>
+            <input
+              type="radio"
+              name="pages"
+              checked={choice == @pages}
+              on.change={@pages = choice}
+            />
+            {choice.label}
+          </label>
+        }
+      </fieldset>
+      <button class="primary">
+        <Icon name={icons.printer}/>
+        if @pages == :both { "Print two sheets" } else { "Print one sheet" }
+      </button>
+    </form>
+    <div class="proofs"><Sheets puzzle={puzzle} title={@heading} shown={@pages}/></div>
+  </div>
+}
+
+// This is all that shows on paper, so the browser's own Print works from any screen.
+pub view Printout(puzzle: Puzzle, title: Str, shown: Pages) {
+  <div id="printout"><Sheets puzzle={puzzle} title={title} shown={shown}/></div>
+}
+
+view Sheets(puzzle: Puzzle, title: Str, shown: Pages) {
+  if shown.has_maze {
+    <article class="paper question">
+      <h3>{title}</h3>
+      <p>
+        "Go in at one arrow and find your way out at the other. Color in your path, and a picture appears."
+      </p>
+      <MazeArt puzzle={puzzle} trail={[]} role="img" aria-label="The maze"/>
+      <p class="guess">"I found" <span></span></p>
+    </article>
+  }
+  if shown.has_answer {
+    <article class="paper answer">
+      <h3>"The answer"</h3>
+      <p>{title}</p>
+      <MazeArt puzzle={puzzle} trail={puzzle.maze.route} role="img" aria-label="The answer"/>
+    </article>
+  }
+}

@@ -1,0 +1,32 @@
+import test_tabs { css, open_tab }
+import ./reading { cells_drawn, maze_drawn }
+
+with test_tabs
+
+test "the paper has the maze from the preview, unmarked, then its answer, and nothing else" {
+  tab = open_tab("/")
+  tab.click("Fish")
+  (maze, answer) = (maze_drawn(tab, "#preview"), cells_drawn(tab, "#preview .trail"))
+  tab.type("How much of the answer to show", "30")
+  expect tab.texts(css("h1, h3")) == ["Hidden Picture Maze"]
+  tab.set_printing(true)
+  expect tab.texts(css("h1, h2, h3")) == ["What’s hiding in this maze?", "The answer"]
+  expect maze_drawn(tab, "#printout .question") == maze
+  expect cells_drawn(tab, "#printout .question .trail") == []
+  expect cells_drawn(tab, "#printout .question .picture") == []
+  expect maze_drawn(tab, "#printout .answer") == maze
+  expect cells_drawn(tab, "#printout .answer .trail") == answer
+}
+
+test "the heading and the choice of sheets reach the paper" {
+  tab = open_tab("/")
+  tab.click("Print")
+  tab.type("Heading Don’t give the picture away!", " For Mia ")
+  expect tab.texts(css(".proofs h3")) == ["For Mia", "The answer"]
+  tab.click("Just the answer")
+  expect tab.texts(css(".proofs h3")) == ["The answer"]
+  tab.click("Just the maze")
+  tab.click("Print one sheet")
+  tab.set_printing(true)
+  expect tab.texts(css("h1, h2, h3")) == ["For Mia"]
+}
