@@ -1,5 +1,7 @@
 // The design that's being worked on, and the tool in hand.
+import storage
 import extra/undo
+import ./rules/code
 import ./rules/design { Design, Detail, Square, seed_count }
 import ./rules/pictures { Picture }
 import ./rules/puzzle { Puzzle }
@@ -8,7 +10,10 @@ import ./rules/tools { Tool }
 // A stroke works on a draft, so the maze is only remade once, when the stroke ends.
 type Stroke { pointer: Int, tool: Tool, last: Square, draft: Design }
 
-pub var design = Picture.cat.design()
+live saved = storage.slot("design", "", on.outside_change: load())
+
+// This is kept apart from what's saved, so that the page still works if nothing can be saved.
+pub var design = saved_design()
 pub var tool = Tool.paint
 pub var is_mirrored = false
 var history = undo.History<Design>.new(max_steps: 200)
@@ -75,16 +80,29 @@ pub fn shuffle() {
 
 pub fn step_back() {
   // In the middle of a stroke, that stroke is what's taken back.
-  if @stroke.take() is none { @history.undo(edit @design) }
+  if @stroke.take() is none and @history.undo(edit @design) { save() }
 }
 
 pub fn step_forward() {
   @stroke = none
-  @history.redo(edit @design)
+  if @history.redo(edit @design) { save() }
 }
 
 // Makes one step for Undo.
 fn change_to(take changed: Design) {
   @stroke = none
-  if changed != @design { @history.record(replace(edit @design, changed)) }
+  if changed == @design { return }
+  @history.record(replace(edit @design, changed))
+  save()
+}
+
+fn saved_design() -> Design { code.decode(@saved.value) else Picture.cat.design() }
+
+fn save() { @saved.set(code.encode(@design)) }
+
+// Another tab has changed the design. Undo would erase its work, so the history starts again.
+fn load() {
+  @design = saved_design()
+  @stroke = none
+  @history.clear()
 }

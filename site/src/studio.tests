@@ -1,0 +1,39 @@
+import test_tabs { open_tab, open_blank_tab }
+import ./hands { painted }
+import ./reading { maze_drawn }
+
+with test_tabs
+
+test "the very same maze is there after a reload, and what was undone stays undone" {
+  tab = open_tab("/")
+  for step in ["Rocket", "Fine", "Shuffle"] { tab.click(step) }
+  maze = maze_drawn(tab, "#preview")
+  for step in ["Clear", "Undo"] { tab.click(step) }
+  tab.reload()
+  expect maze_drawn(tab, "#preview") == maze
+}
+
+test "two tabs show the same design, and one can't undo the other's work" {
+  (first, second) = (open_tab("/"), open_tab("/"))
+  first.click("Rocket")
+  rocket = painted(first)
+  expect painted(second) == rocket
+  second.click("Fish")
+  expect painted(first) != rocket and painted(first) == painted(second)
+  expect first.is_disabled("Undo")
+}
+
+test "a saved design that can't be read gives the first picture" {
+  cat = painted(open_tab("/", browser: "new"))
+  tab = open_blank_tab()
+  tab.store(:local, "design", `"nonsense"`)
+  tab.visit("/")
+  expect painted(tab) == cat
+}
+
+test "drawing goes on when nothing can be saved" {
+  tab = open_tab("/")
+  tab.set_storage_full(true)
+  tab.click("Clear")
+  expect painted(tab) == []
+}
