@@ -1,8 +1,15 @@
+import icons { Icon }
+import site
 import widgets/tabs
+import widgets/toasts
 import ./draw { DrawScreen }
 import ./printing { PrintScreen, Printout }
+import ./sharing { CopyLink }
 import ./solve { SolveScreen }
 import ./studio
+
+// The built page works in any folder of a site.
+const config = site.Config { base: "./" }
 
 table Screen | label: Str {
   draw       | "Draw"
@@ -14,28 +21,63 @@ var screen = Screen.draw
 
 view Page() {
   <div class="page">
-    <header class="masthead">
-      <Brand/>
-      <tabs.Tabs
-        id="screens"
-        aria-label="Screens"
-        items={Screen.all}
-        selected={@screen}
-        on.select={@screen = value}
-      >
-        view label(item) { {item.label} }
-      </tabs.Tabs>
-    </header>
-    <main>
-      <tabs.Panel id="screens"><CurrentScreen/></tabs.Panel>
-    </main>
-    if studio.puzzle is some(puzzle) {
-      <Printout puzzle={puzzle} title={printing.heading} shown={printing.pages}/>
-    }
+    if sharing.is_guest { <GuestPage/> } else { <MakerPage/> }
+    <toasts.ToastList/>
   </div>
 }
 
-view Brand() {
+view MakerPage() {
+  <header class="masthead">
+    <Brand tagline="The only way through draws your picture."/>
+    <tabs.Tabs
+      id="screens"
+      aria-label="Screens"
+      items={Screen.all}
+      selected={@screen}
+      on.select={@screen = value}
+      on.pointerup={await focus_maze()}
+    >
+      view label(item) { {item.label} }
+    </tabs.Tabs>
+  </header>
+  <main>
+    <tabs.Panel id="screens"><CurrentScreen/></tabs.Panel>
+  </main>
+  if studio.puzzle is some(puzzle) {
+    <Printout puzzle={puzzle} title={printing.heading} shown={printing.pages}/>
+  }
+}
+
+// After a click on Solve, the arrow keys should move through the maze, and not on to the next tab.
+// A tab keeps its click to itself, so this starts at the release, and waits for the click to pass.
+fn focus_maze() {
+  _ = await Window.next_frame()
+  Window.focus("game")
+}
+
+// Someone who follows a link sees no board and no answer, and their own design is left alone.
+view GuestPage() {
+  <header class="masthead">
+    <Brand tagline="Someone has hidden a picture for you."/>
+    <a class="button" href="./"><Icon name={icons.paintbrush}/>"Make your own"</a>
+  </header>
+  if sharing.gift is some(puzzle) {
+    <main on.mount={Window.focus("game")}>
+      <SolveScreen puzzle={puzzle}>
+        <button on.click={Window.print()}><Icon name={icons.printer}/>"Print this maze"</button>
+      </SolveScreen>
+    </main>
+    <Printout puzzle={puzzle} title={printing.usual_heading} shown={:maze}/>
+  } else {
+    <main class="empty">
+      <p role="alert">
+        "This link has no maze in it. It may have been cut short, so ask for it again."
+      </p>
+    </main>
+  }
+}
+
+view Brand(tagline: Str) {
   <div class="name">
     <svg viewBox="0 0 24 24" aria-hidden="true">
       <rect width="24" height="24" rx="5"/>
@@ -43,7 +85,7 @@ view Brand() {
     </svg>
     <hgroup>
       <h1>"Hidden Picture Maze"</h1>
-      <p>"The only way through draws your picture."</p>
+      <p>{tagline}</p>
     </hgroup>
   </div>
 }
@@ -51,7 +93,9 @@ view Brand() {
 view CurrentScreen() {
   match (@screen, studio.puzzle) {
     (:draw, _) => <DrawScreen/>
-    (:solve, some(puzzle)) => <SolveScreen puzzle={puzzle}></SolveScreen>
+    (:solve, some(puzzle)) => <SolveScreen puzzle={puzzle}>
+      <CopyLink design={puzzle.design}/>
+    </SolveScreen>
     (:print, some(puzzle)) => <PrintScreen puzzle={puzzle}/>
     (_, none) => <NothingYet/>
   }

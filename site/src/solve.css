@@ -1,6 +1,6 @@
 .solving {
   display: grid;
-  grid-template-columns: minmax(0, clamp(20rem, 100dvh - 7rem, 60rem)) 19rem;
+  grid-template-columns: minmax(0, clamp(20rem, 100dvh - 8.5rem, 60rem)) 19rem;
   justify-content: center;
   align-items: center;
   gap: 2.5rem;
@@ -11,6 +11,10 @@
   touch-action: none;
   user-select: none;
 }
+
+/* The zoom buttons go under the maze, where they can't cover a door. */
+.sheet { margin-bottom: 2.5rem; }
+.sheet :global(.zoomable-buttons) { inset: auto 0 -2.5rem auto; }
 
 aside {
   display: grid;

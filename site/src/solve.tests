@@ -1,4 +1,4 @@
-import test_tabs { BrowserTab, css, open_tab }
+import test_tabs { BrowserTab, css, open_tab, wait }
 import ./hands { open_cleared, stroke }
 import ./reading { Spot, cells_drawn, maze_drawn }
 
@@ -24,6 +24,7 @@ fn open_small() -> (BrowserTab, List<Spot>) {
   stroke(tab, [(19, 17), (19, 1), (0, 1), (0, 7)])
   stroke(tab, [(2, 4), (2, 7)])
   tab.click("Solve")
+  wait(100ms)
   (tab, maze_drawn(tab, "#game").solve(trail(tab)[0]))
 }
 
@@ -59,7 +60,6 @@ test "going back rubs the trail out, and nothing is drawn once the pencil is let
 
 test "the arrow keys solve it too" {
   (tab, route) = open_small()
-  tab.focus(css("#game"))
   for _ in route {
     done = trail(tab).size
     if done < route.size { tab.press(key_toward(route[done - 1], route[done])) }
