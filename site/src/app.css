@@ -6,8 +6,7 @@
   display: flex;
   flex-wrap: wrap;
   align-items: center;
-  justify-content: space-between;
-  gap: 0.75rem 1.5rem;
+  gap: 0.5rem 1rem;
   max-width: 70.5rem;
   margin-inline: auto;
   padding-block: 1rem;
@@ -15,6 +14,7 @@
 
 .name {
   display: flex;
+  flex: 1 1 15rem;
   align-items: center;
   gap: 0.75rem;
 }
@@ -55,9 +55,13 @@ main :global([role="tabpanel"]) {
 }
 
 @media (width < 40rem) {
+  .name h1 { font-size: 1.25rem; }
+  .name p { font-size: 0.75rem; }
+
   .masthead :global([role="tablist"]),
   .masthead :global([role="tab"]) {
     flex: 1 1 100%;
+    order: 1;
   }
 }
 

@@ -2,7 +2,9 @@ import icons { Icon }
 import site
 import widgets/tabs
 import widgets/toasts
+import widgets/tooltips
 import ./draw { DrawScreen }
+import ./keys
 import ./printing { PrintScreen, Printout }
 import ./sharing { CopyLink }
 import ./solve { SolveScreen }
@@ -20,9 +22,14 @@ table Screen | label: Str {
 var screen = Screen.draw
 
 view Page() {
-  <div class="page">
+  <div
+    class="page"
+    on.keydown={if @screen == :draw and not sharing.is_guest { keys.run_shortcut(event) }}
+  >
     if sharing.is_guest { <GuestPage/> } else { <MakerPage/> }
+    <keys.Help/>
     <toasts.ToastList/>
+    <tooltips.Tooltips/>
   </div>
 }
 
@@ -39,6 +46,14 @@ view MakerPage() {
     >
       view label(item) { {item.label} }
     </tabs.Tabs>
+    <button
+      class="ghost icon help"
+      aria-label="Help"
+      data-tip="How it works"
+      on.click={keys.open_help()}
+    >
+      <Icon name={icons.circle_question_mark}/>
+    </button>
   </header>
   <main>
     <tabs.Panel id="screens"><CurrentScreen/></tabs.Panel>

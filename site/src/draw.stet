@@ -1,6 +1,7 @@
 // The first screen, with the tools, the board and the maze that it makes.
 import icons { Icon }
 import ./easel { Easel }
+import ./keys
 import ./preview { Preview }
 import ./rules/design { board }
 import ./rules/paths
@@ -17,6 +18,7 @@ pub view DrawScreen() {
         <button
           class="ghost icon"
           aria-label="Undo"
+          data-tip="Undo"
           disabled={not studio.can_undo}
           on.click={studio.step_back()}
         >
@@ -25,6 +27,7 @@ pub view DrawScreen() {
         <button
           class="ghost icon"
           aria-label="Redo"
+          data-tip="Redo"
           disabled={not studio.can_redo}
           on.click={studio.step_forward()}
         >
@@ -59,6 +62,7 @@ view Toolbox() {
       <button
         class="plain tool-{tool.name}"
         aria-pressed={tool == studio.tool}
+        aria-keyshortcuts={keys.key_for(tool)}
         on.click={studio.pick(tool)}
       >
         <Icon name={tool_icon(tool)}/>
@@ -68,6 +72,8 @@ view Toolbox() {
     <button
       class="plain mirror"
       aria-pressed={studio.is_mirrored}
+      data-tip="Draw on both sides at once"
+      data-tip-keys="M"
       on.click={studio.toggle_mirror()}
     >
       <Icon name={icons.flip_vertical_2}/>
@@ -88,7 +94,12 @@ view Gallery() {
   <div class="gallery" role="group" aria-label="Pictures to start from">
     <span>"Or start from"</span>
     for picture in Picture.all {
-      <button class="plain" aria-label={picture.label} on.click={studio.open_picture(picture)}>
+      <button
+        class="plain"
+        aria-label={picture.label}
+        data-tip={picture.label}
+        on.click={studio.open_picture(picture)}
+      >
         <svg viewBox="0 0 {board.side} {board.side}" aria-hidden="true">
           <path d={paths.squares(board, picture.design().painted_squares())}/>
         </svg>

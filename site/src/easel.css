@@ -45,3 +45,11 @@
   stroke-linecap: round;
   stroke-linejoin: round;
 }
+
+.cursor {
+  fill: none;
+  stroke-width: 0.12;
+}
+
+#board:focus-visible .cursor { stroke: var(--ink); }
+#board:focus:not(:focus-visible) { outline: none; }

@@ -1,6 +1,7 @@
 // The coarse grid to paint on, with a preview of where the route will leave the picture.
+import ./keys { direction_of }
 import ./rules/design { Door, Square, board }
-import ./rules/grid { Direction, opposite }
+import ./rules/grid { opposite }
 import ./rules/paths
 import ./rules/puzzle { Puzzle }
 import ./studio
@@ -12,12 +13,35 @@ fn square_under(event: PointerEvent) -> Square {
   board.at(x, y)
 }
 
+fn describe(square: Square) -> Text {
+  paint = if studio.design.is_painted(square) { "painted" } else { "blank" }
+  "Column {board.x(square)}, row {board.y(square)}, {if board.is_on_rim(square) { "frame" } else { paint }}"
+}
+
 pub view Easel() {
+  // Where the keyboard draws.
+  var cursor: Square = board.at(9, 9)
+
+  fn press_key(event: KeyEvent) {
+    if event.key == " " or event.key == "Enter" {
+      studio.mark(@cursor, @cursor)
+    } else {
+      direction = direction_of(event.key) else return
+      ahead = board.step(@cursor, direction) else @cursor
+      if event.shift { studio.mark(@cursor, ahead) }
+      @cursor = ahead
+    }
+
+    event.prevent_default()
+  }
+
   <svg
     id="board"
     viewBox="0 0 {board.side} {board.side}"
-    role="img"
-    aria-label="Drawing board"
+    role="application"
+    aria-label="Drawing board. The arrow keys move, and Space uses the tool."
+    tabindex="0"
+    on.keydown={press_key(event)}
     on.pointerdown={if event.button == 0 { studio.begin_stroke(event.id, square_under(event)) }}
     on.pointermove={studio.continue_stroke(event.id, square_under(event))}
     on.pointerup={studio.end_stroke(event.id)}
@@ -47,7 +71,9 @@ pub view Easel() {
     }
     <DoorMark door={studio.draft.entrance} is_exit={false}/>
     <DoorMark door={studio.draft.exit} is_exit={true}/>
+    <rect class="cursor" x={board.x(@cursor)} y={board.y(@cursor)} width="1" height="1"/>
   </svg>
+  <span class="sr-only" role="status">{describe(@cursor)}</span>
 }
 
 // There's a dot on each cell of the route that's outside the picture.

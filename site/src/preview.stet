@@ -31,13 +31,20 @@ pub view Preview() {
         for detail in Detail.all {
           <button
             aria-pressed={detail == studio.design.detail}
+            data-tip="{detail.grid().side} by {detail.grid().side} cells"
             on.click={studio.set_detail(detail)}
           >
             {detail.label}
           </button>
         }
       </div>
-      <button class="ghost" disabled={studio.puzzle is none} on.click={studio.shuffle()}>
+      <button
+        class="ghost"
+        data-tip="Another maze of the same picture"
+        data-tip-keys="S"
+        disabled={studio.puzzle is none}
+        on.click={studio.shuffle()}
+      >
         <Icon name={icons.shuffle}/>
         "Shuffle"
       </button>

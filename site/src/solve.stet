@@ -1,9 +1,9 @@
 // The screen for tracing a way through the maze.
 import icons { Icon }
 import extra/zoomable { Zoomable }
+import ./keys { direction_of }
 import ./maze_art { MazeArt, cell_under }
 import ./rules/design { Design }
-import ./rules/grid { Direction }
 import ./rules/puzzle { Puzzle }
 import ./rules/tracing
 
@@ -12,16 +12,6 @@ const grip = 8
 
 // It's kept while another screen shows, but only counts for the design that it was made in.
 var progress: (Design, Int)? = none
-
-pub fn direction_of(key: Str) -> Direction? {
-  match key {
-    "ArrowUp" => :up
-    "ArrowRight" => :right
-    "ArrowDown" => :down
-    "ArrowLeft" => :left
-    else => none
-  }
-}
 
 pub view SolveScreen(puzzle: Puzzle, children: view()) {
   live maze = puzzle.maze

@@ -52,6 +52,14 @@ pub fn cancel_stroke(pointer: Int) {
   if @stroke?.pointer == pointer { @stroke = none }
 }
 
+// A whole stroke at once, as the keyboard makes.
+pub fn mark(from: Square, to: Square) {
+  var marked = @design
+  @tool.use(edit marked, from, @is_mirrored)
+  @tool.drag(edit marked, from, to, @is_mirrored)
+  change_to(marked)
+}
+
 pub fn clear() {
   var blank = Design()
   blank.place_doors(@design.entrance, @design.exit)
