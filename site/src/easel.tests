@@ -69,3 +69,24 @@ test "the mirror and the harder brush show on the board" {
   stroke(tab, [(19, 19)])
   expect cells_drawn(tab, "#board .hard") == [(18, 18), (19, 18), (18, 19), (19, 19)]
 }
+
+test "a stroke that's cut short by leaving the screen doesn't block the next one" {
+  tab = open_cleared()
+  tab.finger_down(css("#board"), 3.5, 3.5)
+  tab.press_in("Draw", "right")
+  tab.finger_up()
+  tab.click("Draw")
+  stroke(tab, [(7, 7)])
+  expect painted(tab) == [(7, 7)]
+}
+
+test "a stroke that's cut short by the help doesn't go on once that has closed" {
+  tab = open_cleared()
+  point(tab, (3, 3))
+  tab.pointer_down()
+  tab.press("?")
+  tab.pointer_up()
+  tab.press("escape")
+  point(tab, (7, 7))
+  expect painted(tab) == []
+}

@@ -35,7 +35,10 @@ live commands = Tool.all.map(tool => Command {
 var listener = shortcuts.Listener()
 var is_helping = false
 
-pub fn open_help() { @is_helping = true }
+pub fn open_help() {
+  studio.abandon_stroke()
+  @is_helping = true
+}
 
 pub fn run_shortcut(event: KeyEvent) {
   shortcut = @listener.press(event, @commands) else return

@@ -52,6 +52,9 @@ pub fn cancel_stroke(pointer: Int) {
   if @stroke?.pointer == pointer { @stroke = none }
 }
 
+// For when the board has been covered or taken away, and so won't hear the stroke end.
+pub fn abandon_stroke() { @stroke = none }
+
 // A whole stroke at once, as the keyboard makes.
 pub fn mark(from: Square, to: Square) {
   var marked = @design
