@@ -66,3 +66,12 @@ pub fn cell_under(event: PointerEvent, grid: Grid) -> Int {
 fn cell_along(share: F64, grid: Grid) -> Int {
   ((share * (1.0 + 2.0 * margin) - margin) * F64(grid.side)).to_int_clamped(0, grid.side - 1)
 }
+
+// How far across and down a MazeArt a cell is, from 0 to 1.
+pub fn place_of(cell: Int, grid: Grid) -> (F64, F64) {
+  (share_along(grid.x(cell), grid), share_along(grid.y(cell), grid))
+}
+
+fn share_along(position: Int, grid: Grid) -> F64 {
+  ((F64(position) + 0.5) / F64(grid.side) + margin) / (1.0 + 2.0 * margin)
+}

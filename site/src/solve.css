@@ -12,6 +12,8 @@
   user-select: none;
 }
 
+.sheet :global(#game:focus:not(:focus-visible)) { outline: none; }
+
 /* The zoom buttons go under the maze, where they can't cover a door. */
 .sheet { margin-bottom: 2.5rem; }
 .sheet :global(.zoomable-buttons) { inset: auto 0 -2.5rem auto; }

@@ -1,8 +1,9 @@
 // The screen for tracing a way through the maze.
 import icons { Icon }
 import extra/zoomable { Zoomable }
+import extra/zoomable/zoom { Zoom }
 import ./keys { direction_of }
-import ./maze_art { MazeArt, cell_under }
+import ./maze_art { MazeArt, cell_under, place_of }
 import ./rules/design { Design }
 import ./rules/puzzle { Puzzle }
 import ./rules/tracing
@@ -23,10 +24,26 @@ pub view SolveScreen(puzzle: Puzzle, children: view()) {
 
   live trail = @maze.way_to(@tip)
   live is_solved = @tip == @maze.exit()
+  var framing = Zoom()
+
+  // The pointer that's dragging the tip.
   var pencil: Int? = none
 
   fn move_to(cell: Int) {
     if not @is_solved { @progress = (puzzle.design, cell) }
+  }
+
+  // Keys and hints can take the tip out of sight when the maze is zoomed in, so the view follows.
+  fn move_and_follow(cell: Int) {
+    move_to(cell)
+    (x, y) = place_of(@tip, @maze.grid)
+    @framing = Zoom(scale: @framing.scale, x: x, y: y)
+  }
+
+  fn start_over() {
+    @progress = none
+    @framing = Zoom()
+    Window.focus("game")
   }
 
   fn press(event: PointerEvent) {
@@ -52,12 +69,12 @@ pub view SolveScreen(puzzle: Puzzle, children: view()) {
     direction = direction_of(event.key) else return
     event.prevent_default()
     event.stop_propagation()
-    move_to(tracing.slide(@maze, @tip, direction))
+    move_and_follow(tracing.slide(@maze, @tip, direction))
   }
 
   <div class="solving" on.keydown={steer(event)}>
     <div class="sheet">
-      <Zoomable label="Zoom in on the maze">
+      <Zoomable label="Zoom in on the maze" zoom={edit @framing}>
         <MazeArt
           puzzle={puzzle}
           trail={@trail}
@@ -77,7 +94,7 @@ pub view SolveScreen(puzzle: Puzzle, children: view()) {
     <aside>
       <Progress percent={tracing.percent_found(puzzle, @trail)} is_solved={@is_solved}/>
       <div class="row">
-        <button disabled={@is_solved} on.click={move_to(tracing.hint(@maze, @tip))}>
+        <button disabled={@is_solved} on.click={move_and_follow(tracing.hint(@maze, @tip))}>
           <Icon name={icons.lightbulb}/>
           "Hint"
         </button>

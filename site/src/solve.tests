@@ -81,6 +81,26 @@ test "the pencil follows the pointer when the maze is zoomed in" {
   expect trail(tab) == answer[..148]
 }
 
+test "when it's zoomed in, a hint brings the tip into view" {
+  tab = open_tab("/")
+  for step in ["Solve", "Zoom in", "Zoom in"] { tab.click(step) }
+  frame = tab.bounding_box(css(".sheet"))
+  expect not frame.overlaps(tab.bounding_box(css("#game .trail")))
+  tab.click("Hint")
+  expect frame.overlaps(tab.bounding_box(css("#game .trail")))
+}
+
+test "a finger traces it on a phone" {
+  tab = open_tab("/")
+  tab.resize(390, 800)
+  answer = cells_drawn(tab, "#preview .trail")
+  tab.click("Solve")
+  tab.finger_down(css("#game"), F64(answer[0].0) + 0.5, F64(answer[0].1) + 0.5)
+  for (x, y) in answer[1..10] { tab.finger_move(css("#game"), F64(x) + 0.5, F64(y) + 0.5) }
+  tab.finger_up()
+  expect trail(tab) == answer[..10]
+}
+
 test "a trail is kept across screens, until the maze changes" {
   tab = open_tab("/")
   for step in ["Solve", "Hint", "Draw", "Solve"] { tab.click(step) }
