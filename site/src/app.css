@@ -19,19 +19,10 @@
   gap: 0.75rem;
 }
 
-.name svg {
+.name img {
   flex: none;
   width: 2.75rem;
   height: 2.75rem;
-}
-
-.name rect { fill: var(--ink); }
-
-.name path {
-  fill: none;
-  stroke: var(--crayon);
-  stroke-width: 3;
-  stroke-linejoin: round;
 }
 
 .name h1 { font-size: 1.5rem; }

@@ -47,7 +47,7 @@ view MakerPage() {
       view label(item) { {item.label} }
     </tabs.Tabs>
     <button
-      class="ghost icon help"
+      class="ghost icon"
       aria-label="Help"
       data-tip="How it works"
       on.click={keys.open_help()}
@@ -67,7 +67,7 @@ view MakerPage() {
 // A tab keeps its click to itself, so this starts at the release, and waits for the click to pass.
 fn focus_maze() {
   _ = await Window.next_frame()
-  Window.focus("game")
+  if @screen == :solve and studio.puzzle is not none { Window.focus("game") }
 }
 
 // Someone who follows a link sees no board and no answer, and their own design is left alone.
@@ -94,10 +94,7 @@ view GuestPage() {
 
 view Brand(tagline: Str) {
   <div class="name">
-    <svg viewBox="0 0 24 24" aria-hidden="true">
-      <rect width="24" height="24" rx="5"/>
-      <path d="M0 6H18V18H6V12H12"/>
-    </svg>
+    <img src="icon.svg" alt=""/>
     <hgroup>
       <h1>"Hidden Picture Maze"</h1>
       <p>{tagline}</p>

@@ -54,8 +54,8 @@ pub fn run_shortcut(event: KeyEvent) {
 
 pub view Help() {
   if @is_helping {
-    <dialog.Dialog aria-label="How it works" on.close={@is_helping = false}>
-      <h2>"How it works"</h2>
+    <dialog.Dialog class="help" aria-label="How it works" on.close={@is_helping = false}>
+      <h2 tabindex="-1" autofocus>"How it works"</h2>
       <ol>
         <li>
           "Paint a bold shape, and drag the two arrows to where the maze should start and end."
