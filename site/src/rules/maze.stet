@@ -35,7 +35,7 @@ fn is_sound(grid: Grid, route: [Int], tree: Tree) -> Bool {
 fn hangs_from_parent(grid: Grid, tree: Tree, cell: Int) -> Bool {
   parent = tree.parents[cell]
   grid.are_neighbors(cell, parent)
-    and tree.depths[cell] > 0
+    and 0 < tree.depths[cell] < grid.size()
     and tree.depths[parent] == tree.depths[cell] - 1
 }
 
@@ -93,6 +93,7 @@ pub spec fn Maze.is_way(self, cells: [Int], from: Int, to: Int) -> Bool {
 pub fn Maze.way_to(self, goal: Int) -> List<Int> {
   require @grid.has(goal)
   claim @is_way(result, @entrance(), goal)
+  claim never panics
   claim terminates
 
   var way = List.filled(@tree.depths[goal] + 1, goal)

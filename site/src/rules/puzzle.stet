@@ -43,7 +43,12 @@ fn is_at_door(grid: Grid, cell: Int, door: Door) -> Bool {
   grid.within(cell, board) == door.square() and grid.is_on_edge(cell, door.edge)
 }
 
-pub fn Puzzle.is_painted(self, cell: Int) -> Bool { @design.is_painted_at(@maze.grid, cell) }
+pub fn Puzzle.is_painted(self, cell: Int) -> Bool {
+  require @maze.grid.has(cell)
+  claim never panics
+
+  @design.is_painted_at(@maze.grid, cell)
+}
 
 // Where the route is outside the picture. An approach joins a door to the picture, and a link joins
 // two parts of it.
