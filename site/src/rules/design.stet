@@ -60,8 +60,6 @@ pub fn Design.new() -> Design { Design {} }
 
 pub fn Design.is_painted(self, square: Square) -> Bool { @painted[square] }
 
-pub fn Design.is_hard(self, square: Square) -> Bool { @hard[square] }
-
 pub fn Design.is_blank(self) -> Bool { not @painted.has(true) }
 
 pub fn Design.painted_squares(self) -> List<Int> { squares_marked(@painted) }

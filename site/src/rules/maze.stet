@@ -112,6 +112,7 @@ pub fn Maze.way_to(self, goal: Int) -> List<Int> {
 pub proof fn has_exactly_one_route(maze: Maze, cells: [Int]) {
   claim maze.is_way(cells, maze.entrance(), maze.exit()) == (cells == maze.route)
 
+  // The route is a way. Any other is as deep at each step, so it's as long, and ends the same.
   route_is_a_way(maze)
   if maze.is_way(cells, maze.entrance(), maze.exit()) {
     last = cells.size - 1

@@ -68,6 +68,13 @@ pub fn Puzzle.detours(self) -> Detours {
   last = route.find_last_where(cell => @is_painted(cell)) else route.size
   var detours = Detours { approaches: [], links: [] }
   for i, cell in route {
+    // The detours so far are just the route's unpainted cells so far.
+    invariant every stray in detours.approaches { route.has(stray) and not @is_painted(stray) }
+    invariant every stray in detours.links { route.has(stray) and not @is_painted(stray) }
+    invariant every j in 0..i {
+      @is_painted(route[j]) or detours.approaches.has(route[j]) or detours.links.has(route[j])
+    }
+
     if @is_painted(cell) { continue }
     if first < i < last { detours.links.push(cell) } else { detours.approaches.push(cell) }
   }
