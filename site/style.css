@@ -19,7 +19,17 @@
   --exit: #2f62d8;
 }
 
-@page { margin: 12mm; }
+@page {
+  size: portrait;
+  margin: 12mm;
+}
+
+@media print {
+  :root, body {
+    color-scheme: light;
+    background: white;
+  }
+}
 
 @media screen {
   :root, body { background: light-dark(#faf4e8, #1c1917); }

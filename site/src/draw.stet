@@ -85,7 +85,7 @@ view Toolbox() {
 view Legend() {
   <ul class="legend" aria-label="Key">
     <li><span class="swatch approach"></span>"Way in and out"</li>
-    <li><span class="swatch bridge"></span>"Link between pieces"</li>
+    <li><span class="swatch bridge"></span>"Link between parts"</li>
     <li><span class="swatch hard"></span>"Harder"</li>
   </ul>
 }
