@@ -14,6 +14,12 @@ const grip = 8
 // It's kept while another screen shows, but only counts for the design that it was made in.
 var progress: (Design, Int)? = none
 
+// The view stops short of the maze's edges, so that the maze still fills it.
+fn centered_on(x: F64, y: F64, scale: F64) -> Zoom {
+  half = 0.5 / scale
+  Zoom(scale: scale, x: x.clamp(half, 1.0 - half), y: y.clamp(half, 1.0 - half))
+}
+
 pub view SolveScreen(puzzle: Puzzle, children: view()) {
   live maze = puzzle.maze
   live tip = if @progress is some((design, cell)) and design == puzzle.design {
@@ -29,6 +35,12 @@ pub view SolveScreen(puzzle: Puzzle, children: view()) {
   // The pointer that's dragging the tip.
   var pencil: Int? = none
 
+  task show_whole_picture {
+    run while @is_solved
+
+    @framing = Zoom()
+  }
+
   fn move_to(cell: Int) {
     if not @is_solved { @progress = (puzzle.design, cell) }
   }
@@ -37,7 +49,7 @@ pub view SolveScreen(puzzle: Puzzle, children: view()) {
   fn move_and_follow(cell: Int) {
     move_to(cell)
     (x, y) = place_of(@tip, @maze.grid)
-    @framing = Zoom(scale: @framing.scale, x: x, y: y)
+    @framing = centered_on(x, y, @framing.scale)
   }
 
   fn start_over() {

@@ -90,6 +90,17 @@ test "when it's zoomed in, a hint brings the tip into view" {
   expect frame.overlaps(tab.bounding_box(css("#game .trail")))
 }
 
+test "a hint doesn't move a maze that isn't zoomed in, and solving it zooms back out" {
+  (tab, _) = open_small()
+  whole = tab.bounding_box(css("#game"))
+  tab.click("Hint")
+  expect tab.bounding_box(css("#game")) == whole
+  tab.click("Zoom in")
+  expect tab.bounding_box(css("#game")) != whole
+  while tab.is_enabled("Hint") { tab.click("Hint") }
+  expect tab.bounding_box(css("#game")) == whole
+}
+
 test "a finger traces it on a phone" {
   tab = open_tab("/")
   tab.resize(390, 800)
