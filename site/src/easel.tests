@@ -90,3 +90,17 @@ test "a stroke that's cut short by the help doesn't go on once that has closed" 
   point(tab, (7, 7))
   expect painted(tab) == []
 }
+
+test "the right button doesn't paint" {
+  tab = open_cleared()
+  tab.right_click(css("#board"))
+  expect painted(tab) == []
+}
+
+test "the dots run from the door to the paint, at each detail" {
+  tab = open_cleared()
+  tab.click(each("Roomy", "Fine"))
+  stroke(tab, [(9, 9)])
+  dots = tab.bounding_box(css("#board .approaches"))
+  for door in tab.bounding_boxes(css(".door")) { expect dots.overlaps(door) }
+}

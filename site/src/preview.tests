@@ -61,3 +61,14 @@ test "with nothing painted, it says what to do" {
   tab = open_cleared()
   expect tab.is_visible("Paint a shape, and its maze appears here.") and tab.is_disabled("Shuffle")
 }
+
+test "an arrow points in at the entrance, and another out at the exit" {
+  tab = open_tab("/")
+  answer = cells_drawn(tab, "#preview .trail")
+  (first, last) = (answer[0], answer[answer.size - 1])
+  expect first.0 == 0 and first.1 / 2 == 4 and last.0 == 39 and last.1 / 2 == 17
+  expect tab.attribute(css("#preview .arrow:not(.exit)"), "transform")
+    == "translate(-1 {first.1}.5) rotate(90) scale(2)"
+  expect tab.attribute(css("#preview .arrow.exit"), "transform")
+    == "translate(41 {last.1}.5) rotate(90) scale(2)"
+}

@@ -126,3 +126,13 @@ test "with nothing painted, there's a way back to the board" {
   tab.click("Paint a picture")
   expect tab.is_visible(css("#board"))
 }
+
+test "a press far from the tip doesn't move it" {
+  tab = open_tab("/")
+  tab.click("Solve")
+  point(tab, (30, 30))
+  tab.pointer_down()
+  point(tab, (32, 30))
+  tab.pointer_up()
+  expect trail(tab).size == 1
+}

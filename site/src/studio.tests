@@ -37,3 +37,12 @@ test "drawing goes on when nothing can be saved" {
   tab.click("Clear")
   expect painted(tab) == []
 }
+
+test "clearing keeps the detail, and what's redone is saved" {
+  tab = open_tab("/")
+  for step in ["Fine", "Clear", "Undo", "Redo"] { tab.click(step) }
+  tab.reload()
+  expect painted(tab) == []
+  tab.click("Cat")
+  expect maze_drawn(tab, "#preview").side == 80
+}
