@@ -6,6 +6,7 @@ import widgets/tooltips
 import ./draw { DrawScreen }
 import ./keys
 import ./printing { PrintScreen, Printout }
+import ./rules/code
 import ./sharing { CopyLink }
 import ./solve { SolveScreen }
 import ./studio
@@ -105,7 +106,8 @@ view Brand(tagline: Str) {
 view CurrentScreen() {
   match (@screen, studio.puzzle) {
     (:draw, _) => <DrawScreen/>
-    (:solve, some(puzzle)) => <SolveScreen puzzle={puzzle}>
+    // The key drops the zoom if another tab changes the design.
+    (:solve, some(puzzle)) => <SolveScreen key={code.encode(puzzle.design)} puzzle={puzzle}>
       <CopyLink design={puzzle.design}/>
     </SolveScreen>
     (:print, some(puzzle)) => <PrintScreen puzzle={puzzle}/>

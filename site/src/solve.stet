@@ -110,13 +110,7 @@ pub view SolveScreen(puzzle: Puzzle, children: view()) {
           <Icon name={icons.lightbulb}/>
           "Hint"
         </button>
-        <button
-          disabled={@trail.size == 1}
-          on.click={
-            @progress = none
-            Window.focus("game")
-          }
-        >
+        <button disabled={@trail.size == 1} on.click={start_over()}>
           <Icon name={icons.rotate_ccw}/>
           "Start over"
         </button>

@@ -101,6 +101,29 @@ test "a hint doesn't move a maze that isn't zoomed in, and solving it zooms back
   expect tab.bounding_box(css("#game")) == whole
 }
 
+test "starting over while zoomed in brings the tip back into view" {
+  tab = open_tab("/")
+  tab.click("Solve")
+  (frame, whole) = (tab.bounding_box(css(".sheet")), tab.bounding_box(css("#game")))
+  for _ in 0..3 { tab.click("Zoom in") }
+  for _ in 0..30 { tab.click("Hint") }
+  tab.click("Start over")
+  expect trail(tab).size == 1 and tab.is_focused(css("#game"))
+  tip = tab.bounding_box(css("#game .tip"))
+  expect frame.x < tip.x < frame.x + frame.width and frame.y < tip.y < frame.y + frame.height
+  expect tab.bounding_box(css("#game")) == whole
+}
+
+test "a new maze from another tab is shown whole, though the last one was zoomed in" {
+  (tab, other) = (open_tab("/"), open_tab("/"))
+  tab.click("Solve")
+  whole = tab.bounding_box(css("#game"))
+  for step in ["Zoom in", "Zoom in", "Hint"] { tab.click(step) }
+  other.click("Rocket")
+  expect trail(tab).size == 1
+  expect tab.bounding_box(css("#game")) == whole
+}
+
 test "a finger traces it on a phone" {
   tab = open_tab("/")
   tab.resize(390, 800)
