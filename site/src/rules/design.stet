@@ -15,6 +15,7 @@ pub data Door { edge: Direction, along: Int } where 1 <= along <= 18
 
 pub fn Door.square(self) -> Square {
   claim board.is_on_edge(result, @edge)
+  claim @along == if @edge is :up | :down { board.x(result) } else { board.y(result) }
 
   last = board.side - 1
   match @edge {
@@ -44,6 +45,17 @@ pub table Detail | cells_per_square: Int | label: Str {
 
 pub fn Detail.grid(self) -> Grid { Grid { side: board.side * @cells_per_square } }
 
+// A square is made of just the cells that lie under it, which are two by two, or four by four.
+pub proof fn cells_lie_under_their_square(detail: Detail, cell: Int, square: Square) {
+  require detail.grid().has(cell)
+
+  spec grid = detail.grid()
+  spec span = detail.cells_per_square
+  claim (grid.within(cell, board) == square)
+    == (0 <= grid.x(cell) - board.x(square) * span < span
+      and 0 <= grid.y(cell) - board.y(square) * span < span)
+}
+
 pub type Design {
   painted: List<Bool> = List.filled(400, false),
   hard: List<Bool> = List.filled(400, false),
@@ -60,9 +72,20 @@ pub fn Design.new() -> Design { Design {} }
 
 pub fn Design.is_painted(self, square: Square) -> Bool { @painted[square] }
 
-pub fn Design.is_blank(self) -> Bool { not @painted.has(true) }
+pub fn Design.is_blank(self) -> Bool {
+  claim result == every square in 0..board.size() { not @is_painted(square) }
 
-pub fn Design.painted_squares(self) -> List<Int> { squares_marked(@painted) }
+  not @painted.has(true)
+}
+
+// The board draws these.
+pub fn Design.painted_squares(self) -> List<Int> {
+  claim every square: Int {
+    result.has(square) == (board.has(square) and @is_painted(square))
+  }
+
+  squares_marked(@painted)
+}
 
 pub fn Design.hard_squares(self) -> List<Int> { squares_marked(@hard) }
 
@@ -72,12 +95,20 @@ fn squares_marked(marks: [Bool]) -> List<Int> {
 
 // These two take a cell of any finer grid that's laid over the board.
 pub fn Design.is_painted_at(self, grid: Grid, cell: Int) -> Bool {
+  require grid.has(cell)
+  claim result == @is_painted(grid.within(cell, board))
+
   @painted[grid.within(cell, board)]
 }
 
 pub fn Design.is_hard_at(self, grid: Grid, cell: Int) -> Bool { @hard[grid.within(cell, board)] }
 
 pub fn Design.paint(edit self, square: Square, is_painted: Bool) {
+  claim @is_painted(square) == (is_painted and not board.is_on_rim(square))
+  claim every other: Square {
+    other == square or @is_painted(other) == old @is_painted(other)
+  }
+
   if not board.is_on_rim(square) { @painted[square] = is_painted }
 }
 

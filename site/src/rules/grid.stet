@@ -26,13 +26,43 @@ pub fn Grid.y(self, cell: Int) -> Int { cell / @side }
 
 pub fn Grid.at(self, x: Int, y: Int) -> Int { y * @side + x }
 
+// Each cell has a column and a row, and no other cell has the same two.
+pub proof fn each_cell_has_a_place(grid: Grid, cell: Int) {
+  require grid.has(cell)
+  claim 0 <= grid.x(cell) < grid.side and 0 <= grid.y(cell) < grid.side
+  claim grid.at(grid.x(cell), grid.y(cell)) == cell
+}
+
+pub proof fn each_place_has_a_cell(grid: Grid, x: Int, y: Int) {
+  require 0 <= x < grid.side and 0 <= y < grid.side
+  claim grid.has(grid.at(x, y)) and grid.x(grid.at(x, y)) == x and grid.y(grid.at(x, y)) == y
+}
+
+// Whether `other` is the very next cell in that direction. It's spelled out, so that it doesn't
+// share a slip in Direction's table.
+pub spec fn Grid.is_next(self, cell: Int, direction: Direction, other: Int) -> Bool {
+  match direction {
+    :up => @x(other) == @x(cell) and @y(other) == @y(cell) - 1
+    :right => @y(other) == @y(cell) and @x(other) == @x(cell) + 1
+    :down => @x(other) == @x(cell) and @y(other) == @y(cell) + 1
+    :left => @y(other) == @y(cell) and @x(other) == @x(cell) - 1
+  }
+}
+
 // Returns none if the step would leave the grid.
 pub fn Grid.step(self, cell: Int, direction: Direction) -> Int? {
+  require @has(cell)
+  claim (result is none) == @is_on_edge(cell, direction)
+  claim if result is some(other) { @has(other) and @is_next(cell, direction, other) }
+
   (x, y) = (@x(cell) + direction.dx, @y(cell) + direction.dy)
   if 0 <= x < @side and 0 <= y < @side { @at(x, y) } else { none }
 }
 
 pub fn Grid.neighbors(self, cell: Int) -> List<Int> {
+  require @has(cell)
+  claim every other: Int { result.has(other) == @are_neighbors(cell, other) }
+
   Direction.all.filter_map(direction => @step(cell, direction))
 }
 
@@ -40,6 +70,9 @@ pub fn Grid.neighbors(self, cell: Int) -> List<Int> {
 pub fn Grid.distance(self, a: Int, b: Int) -> Int { (@x(a) - @x(b)).abs() + (@y(a) - @y(b)).abs() }
 
 pub fn Grid.are_neighbors(self, a: Int, b: Int) -> Bool {
+  // Neighbors share a side. Cells that meet at a corner don't, and a row doesn't wrap round.
+  claim result == (@has(a) and @has(b) and any direction: Direction { @is_next(a, direction, b) })
+
   @has(a) and @has(b) and @distance(a, b) == 1
 }
 
@@ -61,5 +94,8 @@ pub fn Grid.is_on_rim(self, cell: Int) -> Bool {
 
 // The cell of a coarser grid that covers this one, when the two are laid over each other.
 pub fn Grid.within(self, cell: Int, coarser: Grid) -> Int {
+  require @has(cell)
+  claim coarser.has(result)
+
   coarser.at(@x(cell) * coarser.side / @side, @y(cell) * coarser.side / @side)
 }
