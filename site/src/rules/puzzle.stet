@@ -82,11 +82,40 @@ pub fn Puzzle.detours(self) -> Detours {
   detours
 }
 
-// The rim is walled too, apart from a gap at each door.
 pub fn Puzzle.has_wall(self, cell: Int, side: Direction) -> Bool {
+  require @maze.grid.has(cell)
+  claim never panics
+
+  // Between two cells, a wall stands exactly where there's no passage.
+  claim every other in 0..@maze.grid.size() {
+    if @maze.grid.is_next(cell, side, other) { result == not @maze.is_open(cell, other) }
+  }
+
+  // The rim is walled, apart from a gap at each end of the route.
+  spec is_way_in = cell == @maze.entrance() and side == @design.entrance.edge
+  spec is_way_out = cell == @maze.exit() and side == @design.exit.edge
+  claim if @maze.grid.is_on_edge(cell, side) { result == not (is_way_in or is_way_out) }
+
   match @maze.grid.step(cell, side) {
     some(neighbor) => not @maze.is_open(cell, neighbor)
     none => (cell, side) != (@maze.entrance(), @design.entrance.edge)
       and (cell, side) != (@maze.exit(), @design.exit.edge)
   }
+}
+
+// Those two gaps are really there, and each is in the square where its door was put.
+pub proof fn has_a_gap_at_each_door(puzzle: Puzzle) {
+  spec maze = puzzle.maze
+  claim maze.grid == puzzle.design.detail.grid()
+  claim maze.entrance() != maze.exit()
+  claim is_gap_at(puzzle, maze.entrance(), puzzle.design.entrance)
+  claim is_gap_at(puzzle, maze.exit(), puzzle.design.exit)
+}
+
+spec fn is_gap_at(puzzle: Puzzle, cell: Int, door: Door) -> Bool {
+  grid = puzzle.maze.grid
+  0 <= cell < grid.size()
+    and grid.within(cell, board) == door.square()
+    and grid.is_on_edge(cell, door.edge)
+    and not puzzle.has_wall(cell, door.edge)
 }
