@@ -1,6 +1,16 @@
 // The things that a person does on the drawing board.
-import test_tabs { BrowserTab, css, open_tab }
+import test_tabs { BrowserTab, css, open_blank_tab, open_tab }
 import ./reading { Spot, cells_drawn }
+import ./rules/code
+import ./rules/design { Design }
+
+// Opens the page as someone would who had left that design on it.
+pub fn open_saved(design: Design) -> BrowserTab {
+  tab = open_blank_tab()
+  tab.store(:local, "design", "\"{code.encode(design)}\"")
+  tab.visit("/")
+  tab
+}
 
 pub fn open_cleared() -> BrowserTab {
   tab = open_tab("/")

@@ -18,6 +18,12 @@ pub fn cells_drawn(tab: BrowserTab, selector: Str) -> List<Spot> {
   points.split('M').list()[1..].map(point => spot(point.cut('h').0))
 }
 
+// The square of the board that a door's mark is in.
+pub fn door_drawn(tab: BrowserTab, selector: Str) -> Spot {
+  transform = tab.attribute(css(selector), "transform") else ""
+  spot(transform.strip_prefix("translate(")?.cut(')').0 else panic("it isn't placed"))
+}
+
 // Each wall is kept as the two cells that it's between, the upper or left one first.
 pub data DrawnMaze { side: Int, walls: Set<(Spot, Spot)> }
 
@@ -52,10 +58,15 @@ pub fn DrawnMaze.cells(self) -> List<Spot> {
   List.filled_by(@side * @side, i => (i % @side, i / @side))
 }
 
+// The cell inside each gap in the rim. A corner with two gaps is listed twice.
+pub fn DrawnMaze.gaps(self) -> List<Spot> {
+  @cells().flat_map(cell => @ways_from(cell).filter(other => not @has(other)).map(_ => cell))
+}
+
 // Checks that the maze has two doors and no loop, and that every cell can be reached. Returns the
 // route from the door that's at `entrance` to the other.
 pub fn DrawnMaze.solve(self, entrance: Spot) -> List<Spot> {
-  doors = @cells().filter(cell => @ways_from(cell).any(other => not @has(other)))
+  doors = @gaps()
   expect doors.size == 2 and doors.has(entrance)
 
   var came_from = Map<Spot, Spot>(), pending: List<Spot> = [entrance]
