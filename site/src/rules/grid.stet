@@ -92,6 +92,25 @@ pub fn Grid.is_on_rim(self, cell: Int) -> Bool {
     or @is_on_edge(cell, :left)
 }
 
+// Whether the marked cells fill a square of three by three anywhere. Lines that are one or two
+// cells wide never do, unless they run side by side.
+pub fn Grid.has_patch(self, is_marked: [Bool]) -> Bool {
+  require is_marked.size == @size()
+
+  any top in 0..@side - 2 {
+    any left in 0..@side - 2 { @has_patch_at(is_marked, left, top) }
+  }
+}
+
+pub fn Grid.has_patch_at(self, is_marked: [Bool], left: Int, top: Int) -> Bool {
+  require is_marked.size == @size() and 0 <= left < @side - 2 and 0 <= top < @side - 2
+  claim never panics
+
+  every y in top..top + 3 {
+    every x in left..left + 3 { is_marked[@at(x, y)] }
+  }
+}
+
 // The cell of a coarser grid that covers this one, when the two are laid over each other.
 pub fn Grid.within(self, cell: Int, coarser: Grid) -> Int {
   require @has(cell)

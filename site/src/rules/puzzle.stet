@@ -37,6 +37,21 @@ fn fits(design: Design, maze: Maze) -> Bool {
     and (every cell in 0..grid.size() {
       maze.is_on_route(cell) or not design.is_painted_at(grid, cell)
     })
+    and not grid.has_patch(strays(design, maze))
+}
+
+// Marks the cells where the route is outside the picture.
+fn strays(design: Design, maze: Maze) -> List<Bool> {
+  claim result.size == maze.grid.size()
+  claim every cell, is_stray in result {
+    is_stray == (maze.route.has(cell) and not design.is_painted_at(maze.grid, cell))
+  }
+
+  grid = maze.grid
+  List.filled_by(
+    grid.size(),
+    cell => maze.is_on_route(cell) and not design.is_painted_at(grid, cell),
+  )
 }
 
 fn is_at_door(grid: Grid, cell: Int, door: Door) -> Bool {
@@ -63,9 +78,22 @@ pub fn Puzzle.detours(self) -> Detours {
 
   claim every cell in result.approaches + result.links { not @is_painted(cell) }
 
+  // A link has paint both before and after it on the route, and an approach doesn't.
+  claim every cell in result.links {
+    any i in 0..@maze.route.size { @maze.route[i] == cell and @is_between_paint(i) }
+  }
+
+  claim every cell in result.approaches {
+    any i in 0..@maze.route.size { @maze.route[i] == cell and not @is_between_paint(i) }
+  }
+
   route = @maze.route
   first = route.find_where(cell => @is_painted(cell)) else route.size
   last = route.find_last_where(cell => @is_painted(cell)) else route.size
+  prove every i, cell in route {
+    if @is_painted(cell) { first <= i <= last }
+  }
+
   var detours = Detours { approaches: [], links: [] }
   for i, cell in route {
     // The detours so far are just the route's unpainted cells so far.
@@ -75,11 +103,45 @@ pub fn Puzzle.detours(self) -> Detours {
       @is_painted(route[j]) or detours.approaches.has(route[j]) or detours.links.has(route[j])
     }
 
+    invariant every stray in detours.links {
+      any j in 0..route.size { route[j] == stray and @is_between_paint(j) }
+    }
+
+    invariant every stray in detours.approaches {
+      any j in 0..route.size { route[j] == stray and not @is_between_paint(j) }
+    }
+
     if @is_painted(cell) { continue }
+    prove (first < i < last) == @is_between_paint(i)
     if first < i < last { detours.links.push(cell) } else { detours.approaches.push(cell) }
   }
 
   detours
+}
+
+spec fn Puzzle.is_between_paint(self, i: Int) -> Bool {
+  (any before, cell in @maze.route { before < i and @is_painted(cell) })
+    and (any after, cell in @maze.route { after > i and @is_painted(cell) })
+}
+
+// Detours are thin: of any three cells by three, at least one is painted or off the route.
+pub proof fn detours_are_thin(puzzle: Puzzle, left: Int, top: Int) {
+  spec grid = puzzle.maze.grid
+
+  require 0 <= left and left + 3 <= grid.side and 0 <= top and top + 3 <= grid.side
+
+  claim any y in top..top + 3 {
+    any x in left..left + 3 {
+      puzzle.is_painted(grid.at(x, y)) or not puzzle.maze.route.has(grid.at(x, y))
+    }
+  }
+
+  marks = strays(puzzle.design, puzzle.maze)
+  prove not grid.has_patch(marks)
+  prove not grid.has_patch_at(marks, left, top)
+  prove any y in top..top + 3 {
+    any x in left..left + 3 { not marks[grid.at(x, y)] }
+  }
 }
 
 pub fn Puzzle.has_wall(self, cell: Int, side: Direction) -> Bool {

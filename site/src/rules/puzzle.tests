@@ -1,6 +1,7 @@
 import ./design { Detail }
 import ./pictures { Picture, from_art }
 import ./samples { Recipe }
+import ./strand { Strand }
 
 pub fn make(design: Design) -> Puzzle { Puzzle.of(design) else panic("the design is blank") }
 
@@ -52,4 +53,24 @@ test "a maze whose route misses some paint, or a door, doesn't fit" {
   var reversed = copy design
   reversed.place_doors(design.exit, design.entrance)
   expect fits(design, maze) and not fits(repainted, maze) and not fits(reversed, maze)
+}
+
+// A maze whose route runs along row 2, and dips below it once for each of these pairs of columns.
+fn with_dips(design: Design, dips: [(Int, Int)]) -> Maze {
+  grid = design.detail.grid()
+  var strand = Strand(grid, List.filled_by(grid.side, x => grid.at(x, 2)))
+  for (x, depth) in dips {
+    for y in 2..2 + depth { strand.bulge(grid.at(x, y), grid.at(x + 1, y), :down) }
+  }
+
+  var rng = random.new(0)
+  Maze.of(grid, strand.cells(), dead_ends.grow(design, strand.cells(), edit rng))
+    else panic("it's sound")
+}
+
+test "a detour may be two cells wide, but a maze with a wider one doesn't fit" {
+  var speck = from_art("#")
+  speck.place_doors(Door { edge: :left, along: 1 }, Door { edge: :right, along: 1 })
+  expect fits(speck, with_dips(speck, [(2, 1), (10, 2)]))
+  expect not fits(speck, with_dips(speck, [(2, 1), (10, 2), (12, 2)]))
 }

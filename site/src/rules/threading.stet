@@ -11,10 +11,29 @@ const tries = 20
 
 // Every path covers the same paint, so the shortest is the one that strays least.
 //
+// Now and then its links run side by side, in a patch that would look like part of the picture.
+// A second search then counts a patch as worse than any length.
+pub fn thread(design: Design, edit rng: Rng) -> Strand {
+  shortest = search(design, edit rng, strand => strand.cells().size)
+  if not has_patch(design, shortest) { return shortest }
+  search(
+    design,
+    edit rng,
+    strand => strand.cells().size + if has_patch(design, strand) { strand.grid.size() } else { 0 },
+  )
+}
+
+fn has_patch(design: Design, strand: Strand) -> Bool {
+  grid = strand.grid
+  grid.has_patch(
+    List.filled_by(grid.size(), cell => strand.has(cell) and not design.is_painted_at(grid, cell))
+  )
+}
+
 // A spine along the frame always works, and the others have to beat it. A link to paint that's off
 // the spine goes out and back, so it's two cells wide. The later tries make such paint a stop on
 // the spine, whose own links are one cell wide.
-pub fn thread(design: Design, edit rng: Rng) -> Strand {
+fn search(design: Design, edit rng: Rng, cost: fn(Strand) -> Int) -> Strand {
   blocks = Blocks(design)
   var best = filling.fill(blocks, spine.along_frame(blocks), false, edit rng)
     else panic("all paint can be reached from the frame")
@@ -27,7 +46,7 @@ pub fn thread(design: Design, edit rng: Rng) -> Strand {
 
     line = spine.through_picture(blocks, stops, edit rng) else continue
     filled = filling.fill(blocks, line, turn % 2 == 1, edit rng) else continue
-    if filled.strand.cells().size < best.strand.cells().size {
+    if cost(filled.strand) < cost(best.strand) {
       best = filled
       best_stops = stops
     }

@@ -1,9 +1,10 @@
 import random
-import ./design { Door }
-import ./pictures { from_art }
+import ./design { Door, board }
+import ./pictures { Picture, from_art }
 import ./samples { Recipe }
 
-// Checks that the path fills the picture, and returns how many of its cells are outside it.
+// Checks that the path fills the picture, and is never three cells wide outside it. Returns how
+// many of its cells are outside.
 fn count_strays(design: Design) -> Int {
   var rng = random.new(design.seed)
   cells = thread(design, edit rng).cells()
@@ -15,7 +16,16 @@ fn count_strays(design: Design) -> Int {
     expect visited.has(cell) or not design.is_painted_at(grid, cell)
   }
 
-  cells.count(cell => not design.is_painted_at(grid, cell))
+  strays = Set.of(
+    cells
+      .filter(cell => not design.is_painted_at(grid, cell))
+      .map(cell => (grid.x(cell), grid.y(cell)))
+  )
+  for (x, y) in strays {
+    expect any i in 0..9 { not strays.has((x + i % 3, y + i / 3)) }
+  }
+
+  strays.size
 }
 
 fn across_row(art: Str, row: Int) -> Design {
@@ -24,8 +34,41 @@ fn across_row(art: Str, row: Int) -> Design {
   design
 }
 
-test "any picture can be threaded between any doors" (recipe: Recipe) {
-  _ = count_strays(recipe.design())
+// How many unpainted squares it takes to join up the paint and the doors, going each time to
+// whatever is nearest. That counts the doors' own two.
+fn squares_to_bridge(design: Design) -> Int {
+  var apart = design.painted_squares() + [design.exit.square()], total = 2
+  var gaps = apart.map(square => board.distance(square, design.entrance.square()) - 1)
+  while gaps.min() is some(gap) and gaps.find(gap) is some(nearest) {
+    total += gaps.swap_remove(nearest)
+    joined = apart.swap_remove(nearest)
+    for i, square in apart { gaps[i] = min(gaps[i], board.distance(square, joined) - 1) }
+  }
+
+  total
+}
+
+test "any picture is threaded by thin links, no longer than going out and back over its gaps" (
+  recipe: Recipe,
+) {
+  design = recipe.design()
+
+  // A thin, branching piece can need a short link where there's no gap.
+  spare_squares = 2
+  expect count_strays(design)
+    <= 2 * (squares_to_bridge(design) + spare_squares) * design.detail.cells_per_square
+}
+
+test "on the whole, more than half of the gaps' length is crossed just once" {
+  var strays = 0, bridged = 0
+  for seed in 0..24 {
+    (entrance, exit) = (Picture.all[seed % 6].entrance, Picture.all[seed % 6].exit)
+    design = Recipe { paint: seed / 6, hard: 0, entrance, exit, detail: :roomy, seed }.design()
+    strays += count_strays(design)
+    bridged += squares_to_bridge(design) * design.detail.cells_per_square
+  }
+
+  expect 2 * strays < 3 * bridged
 }
 
 test "a bar between the doors is only left at the doors" {
@@ -44,4 +87,13 @@ test "a thin cross is filled with the help of one short link" {
 
 test "a board that's all paint is only left at the doors" {
   expect count_strays(across_row("##################\n".repeat(18), 9)) == 4
+}
+
+// The shortest path here has two detours side by side.
+test "links that would make a patch are laid another way" {
+  var design = from_art("#\n.#.#\n.\n#....#")
+  design.place_doors(Door { edge: :left, along: 2 }, Door { edge: :up, along: 7 })
+  var rng = random.new(design.seed)
+  expect has_patch(design, search(design, edit rng, strand => strand.cells().size))
+  _ = count_strays(design)
 }
