@@ -3,6 +3,7 @@ import site
 import widgets/tabs
 import widgets/toasts
 import widgets/tooltips
+import ./building { Builder, RealBuilder }
 import ./draw { DrawScreen }
 import ./keys
 import ./printing { PrintScreen, Printout }
@@ -13,6 +14,8 @@ import ./studio
 
 // The built page works in any folder of a site.
 const config = site.Config { base: "./" }
+
+with Builder = RealBuilder {}
 
 table Screen | label: Str {
   draw       | "Draw"
@@ -57,8 +60,14 @@ view MakerPage() {
     </button>
   </header>
   <main>
-    <tabs.Panel id="screens"><CurrentScreen/></tabs.Panel>
+    <tabs.Panel id="screens">
+      if @screen == :draw { <DrawScreen/> } else { <MazeScreen/> }
+    </tabs.Panel>
   </main>
+  <MakerPrintout/>
+}
+
+view MakerPrintout() {
   if studio.puzzle is some(puzzle) {
     <Printout puzzle={puzzle} title={printing.heading} shown={printing.pages}/>
   }
@@ -103,21 +112,28 @@ view Brand(tagline: Str) {
   </div>
 }
 
-view CurrentScreen() {
-  match (@screen, studio.puzzle) {
-    (:draw, _) => <DrawScreen/>
+view MazeScreen() {
+  match studio.puzzle {
     // The key drops the zoom if another tab changes the design.
-    (:solve, some(puzzle)) => <SolveScreen key={code.encode(puzzle.design)} puzzle={puzzle}>
+    some(puzzle) if @screen == :solve => <SolveScreen
+      key={code.encode(puzzle.design)}
+      puzzle={puzzle}
+    >
       <CopyLink design={puzzle.design}/>
     </SolveScreen>
-    (:print, some(puzzle)) => <PrintScreen puzzle={puzzle}/>
-    (_, none) => <NothingYet/>
+    some(puzzle) => <PrintScreen puzzle={puzzle}/>
+    none => <NoMaze/>
   }
 }
 
-view NothingYet() {
+view NoMaze() {
   <div class="empty">
-    <p>"There’s no maze yet, because nothing is painted."</p>
-    <button class="primary" on.click={@screen = :draw}>"Paint a picture"</button>
+    if studio.design.is_blank() {
+      <p>"There’s no maze yet, because nothing is painted."</p>
+      <button class="primary" on.click={@screen = :draw}>"Paint a picture"</button>
+    } else {
+      <p role="alert">"This maze didn’t come out right."</p>
+      <button class="primary" on.click={@screen = :draw}>"Back to the picture"</button>
+    }
   </div>
 }

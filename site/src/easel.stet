@@ -3,7 +3,6 @@ import ./keys { direction_of }
 import ./rules/design { Door, Square, board }
 import ./rules/grid { opposite }
 import ./rules/paths
-import ./rules/puzzle { Puzzle }
 import ./studio
 
 fn square_under(event: PointerEvent) -> Square {
@@ -67,9 +66,7 @@ pub view Easel() {
     <path class="paint" d={paths.squares(board, studio.draft.painted_squares())}/>
     <path class="hard" d={paths.squares(board, studio.draft.hard_squares())} fill="url(#hatching)"/>
     <rect width={board.side} height={board.side} fill="url(#ruling)"/>
-    if studio.puzzle is some(puzzle) {
-      <g class="detours" class.stale={studio.draft != studio.design}><Detours puzzle={puzzle}/></g>
-    }
+    <Detours/>
     <DoorMark door={studio.draft.entrance} is_exit={false}/>
     <DoorMark door={studio.draft.exit} is_exit={true}/>
     <rect class="cursor" x={board.x(@cursor)} y={board.y(@cursor)} width="1" height="1"/>
@@ -78,11 +75,16 @@ pub view Easel() {
 }
 
 // There's a dot on each cell of the route that's outside the picture.
-view Detours(puzzle: Puzzle) {
+view Detours() {
+  puzzle = studio.puzzle else return
   grid = puzzle.maze.grid
   detours = puzzle.detours()
 
-  <g transform="scale({F64(board.side) / F64(grid.side)})">
+  <g
+    class="detours"
+    class.stale={studio.draft != studio.design}
+    transform="scale({F64(board.side) / F64(grid.side)})"
+  >
     <path class="approaches" d={paths.dots(grid, detours.approaches)}/>
     <path class="links" d={paths.dots(grid, detours.links)}/>
   </g>

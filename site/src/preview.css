@@ -4,6 +4,8 @@
   justify-items: center;
   gap: 0.75rem;
   aspect-ratio: 1;
+  padding: 1.5rem;
+  text-align: center;
   color: var(--approach);
 }
 

@@ -42,34 +42,44 @@ pub view Preview() {
         class="ghost"
         data-tip="Another maze of the same picture"
         data-tip-keys="S"
-        disabled={studio.puzzle is none}
+        disabled={studio.design.is_blank()}
         on.click={studio.shuffle()}
       >
         <Icon name={icons.shuffle}/>
         "Shuffle"
       </button>
     </header>
-    if studio.puzzle is some(puzzle) {
-      route = puzzle.maze.route
-      count_shown = (F64(route.size) * @percent_shown / 100.0).to_int_clamped(0, route.size)
-      <div class="sheet">
-        <MazeArt
-          puzzle={puzzle}
-          trail={route[..count_shown]}
-          id="preview"
-          role="img"
-          aria-label="The maze, with {@percent_shown.to_fixed(0)}% of its answer"
-        />
-      </div>
-      <RevealControls/>
-      <Figures maze={puzzle.maze}/>
-    } else {
-      <div class="sheet blank">
-        <Icon name={icons.paintbrush}/>
-        <p>"Paint a shape, and its maze appears here."</p>
-      </div>
-    }
+    <Outcome/>
   </section>
+}
+
+view Outcome() {
+  if studio.puzzle is some(puzzle) {
+    route = puzzle.maze.route
+    count_shown = (F64(route.size) * @percent_shown / 100.0).to_int_clamped(0, route.size)
+    <div class="sheet">
+      <MazeArt
+        puzzle={puzzle}
+        trail={route[..count_shown]}
+        id="preview"
+        role="img"
+        aria-label="The maze, with {@percent_shown.to_fixed(0)}% of its answer"
+      />
+    </div>
+    <RevealControls/>
+    <Figures maze={puzzle.maze}/>
+  } else if studio.design.is_blank() {
+    <div class="sheet blank">
+      <Icon name={icons.paintbrush}/>
+      <p>"Paint a shape, and its maze appears here."</p>
+    </div>
+  } else {
+    <div class="sheet blank">
+      <p role="alert">
+        "This maze didn’t come out right. Shuffle for another, or change the picture."
+      </p>
+    </div>
+  }
 }
 
 view RevealControls() {

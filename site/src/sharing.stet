@@ -3,16 +3,17 @@ import browser
 import icons { Icon }
 import router
 import widgets/toasts
+import ./building
 import ./rules/code
 import ./rules/design { Design }
 import ./rules/puzzle { Puzzle }
 
 pub live is_guest = router.query("maze") is not none
 
-// It's none if the link is damaged.
+// It's none if the link is damaged, or if its maze fails the check.
 pub live gift = read_gift(router.query("maze") else "")
 
-fn read_gift(text: Str) -> Puzzle? { Puzzle.of(try code.decode(text)) }
+fn read_gift(text: Str) -> Puzzle? { building.build(try code.decode(text)) }
 
 pub view CopyLink(design: Design) {
   // This is only set if the browser refused to copy, so that the person can do it by hand.

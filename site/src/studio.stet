@@ -1,10 +1,10 @@
 // The design that's being worked on, and the tool in hand.
 import storage
 import extra/undo
+import ./building
 import ./rules/code
 import ./rules/design { Design, Detail, Square, seed_count }
 import ./rules/pictures { Picture }
-import ./rules/puzzle { Puzzle }
 import ./rules/tools { Tool }
 
 // A stroke works on a draft, so the maze is only remade once, when the stroke ends.
@@ -19,7 +19,7 @@ pub var is_mirrored = false
 var history = undo.History<Design>.new(max_steps: 200)
 var stroke: Stroke? = none
 
-pub live puzzle = Puzzle.of(@design)
+pub live puzzle = building.build(@design)
 pub live draft = @stroke?.draft else @design
 pub live can_undo = @history.can_undo()
 pub live can_redo = @history.can_redo()

@@ -3,35 +3,43 @@ import random
 import ./dead_ends
 import ./design { Design, Door, board }
 import ./grid { Direction, Grid }
-import ./maze { Maze }
+import ./maze { Maze, Tree }
 import ./stirring
 import ./threading
 
 pub type Puzzle { pub readonly design: Design, pub readonly maze: Maze }
   claim fits(@design, @maze)
 
-// The same design always gives the same puzzle.
-pub fn Puzzle.of(design: Design) -> Puzzle? {
-  claim (result is none) == design.is_blank()
-  claim if result is some(puzzle) { puzzle.design == design }
+// A maze that hasn't been checked yet.
+pub data Proposal { route: List<Int>, tree: Tree }
 
-  if design.is_blank() { return none }
-  maze = propose(design) else panic("the maze isn't sound")
-  if not fits(design, maze) { panic("the route doesn't fit the design") }
-  Puzzle { design, maze }
+// This is the only way to make a Puzzle. It returns none if the proposal breaks a rule.
+pub fn Puzzle.of(design: Design, proposal: Proposal) -> Puzzle? {
+  claim if result is some(puzzle) {
+    puzzle.design == design and puzzle.maze.route == proposal.route
+  }
+
+  // However bad a proposal is, it's only refused.
+  claim never panics
+
+  maze = try Maze.of(design.detail.grid(), proposal.route, proposal.tree)
+  if fits(design, maze) { Puzzle { design, maze } } else { none }
 }
 
-fn propose(design: Design) -> Maze? {
+// The same design always gives the same proposal.
+pub fn propose(design: Design) -> Proposal {
   var rng = random.new(design.seed)
   var strand = threading.thread(design, edit rng)
   stirring.stir(edit strand, design, edit rng)
   route = strand.cells()
-  Maze.of(strand.grid, route, dead_ends.grow(design, route, edit rng))
+  tree = dead_ends.grow(design, route, edit rng)
+  Proposal { route, tree }
 }
 
 fn fits(design: Design, maze: Maze) -> Bool {
   grid = maze.grid
-  grid == design.detail.grid()
+  not design.is_blank()
+    and grid == design.detail.grid()
     and is_at_door(grid, maze.entrance(), design.entrance)
     and is_at_door(grid, maze.exit(), design.exit)
     and (every cell in 0..grid.size() {

@@ -3,18 +3,20 @@ import ./pictures { Picture, from_art }
 import ./samples { Recipe }
 import ./strand { Strand }
 
-pub fn make(design: Design) -> Puzzle { Puzzle.of(design) else panic("the design is blank") }
+fn attempt(design: Design) -> Puzzle? { Puzzle.of(design, propose(design)) }
 
-expect Puzzle.of(Design()) is none
+pub fn make(design: Design) -> Puzzle { attempt(design) else panic("it has no puzzle") }
 
-// Making a puzzle panics unless it keeps every rule, so these only have to make one.
-test "any design makes a puzzle" (recipe: Recipe) { expect Puzzle.of(recipe.design()) is not none }
+expect attempt(Design()) is none
+
+// There's no puzzle unless it keeps every rule, so these only have to make one.
+test "any design makes a puzzle" (recipe: Recipe) { expect attempt(recipe.design()) is not none }
 
 test "each picture makes a puzzle, at each detail" {
   for picture in Picture.all {
     var design = picture.design()
     design.detail = each(Detail.roomy, Detail.fine)
-    expect Puzzle.of(design) is not none
+    expect attempt(design) is not none
   }
 }
 
@@ -24,7 +26,7 @@ test "a full board, a checkerboard and a speck make puzzles from any entrance" (
   for art in [full, checkers, "#"] {
     var design = from_art(art)
     design.place_doors(entrance, Door { edge: :up, along: 1 })
-    expect Puzzle.of(design) is not none
+    expect attempt(design) is not none
   }
 }
 
