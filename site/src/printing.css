@@ -72,10 +72,18 @@ form h2 { font-size: 1.6rem; }
 
   /* This fits within the margins of both A4 and Letter. */
   .paper {
+    display: flex;
+    flex-direction: column;
     width: min(100%, 186mm);
+    max-height: 250mm;
     margin-inline: auto;
     break-inside: avoid;
   }
+
+  .paper p { width: 100%; }
+
+  /* The maze gives way to a long heading, which would otherwise push the last line off the sheet. */
+  .paper :global(.maze) { min-height: 0; }
 
   .paper + .paper { break-before: page; }
 }
