@@ -37,7 +37,7 @@ fn search(design: Design, edit rng: Rng, cost: fn(Strand) -> Int) -> Strand {
   blocks = Blocks(design)
   var best = filling.fill(blocks, spine.along_frame(blocks), false, edit rng)
     else panic("all paint can be reached from the frame")
-  var best_stops = List<Int>()
+  var best_stops = List<Int>(), best_cost = cost(best.strand)
   for turn in 0..tries {
     var stops = best_stops
     if turn >= direct_tries and rng.choice(best.link_ends) is some(stop) {
@@ -46,8 +46,10 @@ fn search(design: Design, edit rng: Rng, cost: fn(Strand) -> Int) -> Strand {
 
     line = spine.through_picture(blocks, stops, edit rng) else continue
     filled = filling.fill(blocks, line, turn % 2 == 1, edit rng) else continue
-    if cost(filled.strand) < cost(best.strand) {
+    filled_cost = cost(filled.strand)
+    if filled_cost < best_cost {
       best = filled
+      best_cost = filled_cost
       best_stops = stops
     }
   }
