@@ -72,3 +72,13 @@ test "an arrow points in at the entrance, and another out at the exit" {
   expect tab.attribute(css("#preview .arrow.exit"), "transform")
     == "translate(41 {last.1}.5) rotate(90) scale(2)"
 }
+
+test "the arrows point through doors at the bottom and the top too" {
+  tab = open_tab("/")
+  tab.click("Rocket")
+  [top, bottom] = maze_drawn(tab, "#preview").gaps() else panic("there are two gaps")
+  expect tab.attribute(css("#preview .arrow:not(.exit)"), "transform")
+    == "translate({bottom.0}.5 41) rotate(0) scale(2)"
+  expect tab.attribute(css("#preview .arrow.exit"), "transform")
+    == "translate({top.0}.5 -1) rotate(0) scale(2)"
+}

@@ -30,6 +30,15 @@ test "a link opens the same maze unsolved, and leaves the friend's own design al
   expect painted(friend) == umbrella
 }
 
+test "a friend who prints gets the bare maze, even after solving some of it" {
+  tab = open_tab(copy_link(open_tab("/")), browser: "friend")
+  tab.click("Hint")
+  expect tab.is_visible(css("#game"))
+  tab.set_printing(true)
+  expect tab.count(css("#printout .paper")) == 1 and not tab.is_visible(css("#game"))
+  expect cells_drawn(tab, "#printout .trail") == [] and cells_drawn(tab, "#printout .picture") == []
+}
+
 test "a link that's cut short says so" {
   link = copy_link(open_tab("/"))
   tab = open_tab(link.first_bytes(link.size - 4))

@@ -38,6 +38,8 @@ pub fn slide(maze: Maze, tip: Int, direction: Direction) -> Int {
 
 // Leads out of a dead end and on along the route, or just on if the tip is already there.
 pub fn hint(maze: Maze, tip: Int) -> Int {
+  claim maze.route.has(result)
+
   right_so_far = maze.way_to(tip).count(cell => maze.is_on_route(cell))
   maze.route[min(right_so_far + hint_length, maze.route.size) - 1]
 }

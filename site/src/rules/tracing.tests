@@ -1,6 +1,7 @@
 import ./maze { small_maze }
 import ./pictures { Picture }
 import ./puzzle { make }
+import ./samples { Recipe }
 
 test "the tip follows the pointer round bends, but only so far" {
   expect toward(small_maze(), 0, 7) == 7
@@ -23,4 +24,13 @@ test "a hint from a dead end goes twelve cells past the wrong turn" {
       expect hint(maze, other) == (maze.route.get(i + 12) else maze.exit())
     }
   }
+}
+
+test "the picture is 100% found at its last cell, and not before" (recipe: Recipe) {
+  puzzle = make(recipe.design())
+  route = puzzle.maze.route
+  last = try route.find_last_where(cell => puzzle.is_painted(cell))
+  expect percent_found(puzzle, route[..1]) == 0
+  expect percent_found(puzzle, route[..last]) < 100
+  expect percent_found(puzzle, route[..last + 1]) == 100
 }
