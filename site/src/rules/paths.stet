@@ -53,6 +53,7 @@ fn wall_strokes(puzzle: Puzzle) -> List<Stroke> {
 
   var strokes = List<Stroke>()
   for line in 0..puzzle.maze.grid.side + 1 {
+    // The lines before this one are drawn, and nothing else is.
     invariant every stroke in strokes { stroke.is_on(grid) and stroke.line < line }
     invariant are_lines_drawn(puzzle, strokes, line)
 
@@ -85,7 +86,6 @@ fn strokes_along(puzzle: Puzzle, line: Int, is_across: Bool) -> List<Stroke> {
   for at in 0..count + 1 {
     // The line is drawn up to `start`, and it's all wall from there to here.
     invariant 0 <= start <= at and (at <= count or start == at)
-    invariant every stroke in strokes { stroke.line == line and stroke.is_across == is_across }
     invariant every stroke in strokes { stroke.is_on(puzzle.maze.grid) and stroke.end < start }
     invariant every done in 0..min(start, count) {
       is_inked(strokes, line, is_across, done) == is_walled(puzzle, line, is_across, done)

@@ -46,12 +46,10 @@ proof fn lines_give_a_cell_its_walls(puzzle: Puzzle, strokes: [Stroke], cell: In
   (x, y) = (grid.x(cell), grid.y(cell))
   each_cell_has_a_place(grid, cell)
   walls_are_shared(puzzle, x, y)
+
+  // These are the four lines round the cell.
   prove is_line_drawn(puzzle, strokes, y, true) and is_line_drawn(puzzle, strokes, y + 1, true)
   prove is_line_drawn(puzzle, strokes, x, false) and is_line_drawn(puzzle, strokes, x + 1, false)
-  prove puzzle.has_wall(cell, :up) == is_inked(strokes, y, true, x)
-  prove puzzle.has_wall(cell, :down) == is_inked(strokes, y + 1, true, x)
-  prove puzzle.has_wall(cell, :left) == is_inked(strokes, x, false, y)
-  prove puzzle.has_wall(cell, :right) == is_inked(strokes, x + 1, false, y)
 }
 
 // A line is drawn from the cells below it or to its right, and those on its other side agree.

@@ -111,6 +111,7 @@ pub fn Puzzle.detours(self) -> Detours {
       @is_painted(route[j]) or detours.approaches.has(route[j]) or detours.links.has(route[j])
     }
 
+    // Each has gone in the right list.
     invariant every stray in detours.links {
       any j in 0..route.size { route[j] == stray and @is_between_paint(j) }
     }
@@ -120,7 +121,6 @@ pub fn Puzzle.detours(self) -> Detours {
     }
 
     if @is_painted(cell) { continue }
-    prove (first < i < last) == @is_between_paint(i)
     if first < i < last { detours.links.push(cell) } else { detours.approaches.push(cell) }
   }
 
@@ -147,9 +147,6 @@ pub proof fn detours_are_thin(puzzle: Puzzle, left: Int, top: Int) {
   marks = strays(puzzle.design, puzzle.maze)
   prove not grid.has_patch(marks)
   prove not grid.has_patch_at(marks, left, top)
-  prove any y in top..top + 3 {
-    any x in left..left + 3 { not marks[grid.at(x, y)] }
-  }
 }
 
 pub fn Puzzle.has_wall(self, cell: Int, side: Direction) -> Bool {
