@@ -76,3 +76,12 @@ test "a detour may be two cells wide, but a maze with a wider one doesn't fit" {
   expect fits(speck, with_dips(speck, [(2, 1), (10, 2)]))
   expect not fits(speck, with_dips(speck, [(2, 1), (10, 2), (12, 2)]))
 }
+
+// Every path that either search finds for it has two links side by side.
+test "polka dots make a puzzle" {
+  var design =
+    from_art(".\n.#...#...#...#...#\n.\n...#...#...#...#\n".repeat(4) + ".\n.#...#...#...#...#")
+  design.place_doors(Door { edge: :right, along: 6 }, Door { edge: :up, along: 2 })
+  design.seed = 7963
+  expect attempt(design) is not none
+}
