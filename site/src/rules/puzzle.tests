@@ -1,6 +1,6 @@
 import ./design { Detail }
 import ./pictures { Picture, from_art }
-import ./samples { Recipe }
+import ./samples { Pattern, Recipe }
 import ./strand { Strand }
 
 fn attempt(design: Design) -> Puzzle? { Puzzle.of(design, propose(design)) }
@@ -11,6 +11,8 @@ expect attempt(Design()) is none
 
 // There's no puzzle unless it keeps every rule, so these only have to make one.
 test "any design makes a puzzle" (recipe: Recipe) { expect attempt(recipe.design()) is not none }
+
+test "any pattern makes a puzzle" (pattern: Pattern) { expect attempt(pattern.design()) is not none }
 
 test "each picture makes a puzzle, at each detail" {
   for picture in Picture.all {

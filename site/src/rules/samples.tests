@@ -27,3 +27,30 @@ pub fn Recipe.design(self) -> Design {
   design.seed = @seed
   design
 }
+
+pub type Spacing = Int where 1 <= it <= 6
+
+// Regular dots or stripes, which crowd the links together far more than scattered paint does.
+pub data Pattern {
+  across: Spacing,
+  down: Spacing,
+  stagger: Spacing,
+  entrance: Door,
+  exit: Door,
+  detail: Detail,
+  seed: Seed,
+}
+
+pub fn Pattern.design(self) -> Design {
+  var design = Design()
+  for y in 1..board.side by @down {
+    for x in y / @down * @stagger % @across..board.side by @across {
+      design.paint(board.at(x, y), true)
+    }
+  }
+
+  design.place_doors(@entrance, @exit)
+  design.detail = @detail
+  design.seed = @seed
+  design
+}

@@ -7,17 +7,18 @@ import ./spine
 import ./strand { Strand }
 
 const direct_tries = 4
-const tries = 20
+const usual_tries = 20
 
 // Every path covers the same paint, so the shortest is the one that strays least.
 //
 // Now and then its links run side by side, in a patch that would look like part of the picture.
 // A second search then counts a patch as worse than any length.
-pub fn thread(design: Design, edit rng: Rng) -> Strand {
-  shortest = search(design, edit rng, strand => strand.cells().size)
+pub fn thread(design: Design, edit rng: Rng, tries: Int = usual_tries) -> Strand {
+  shortest = search(design, tries, edit rng, strand => strand.cells().size)
   if not has_patch(design, shortest) { return shortest }
   search(
     design,
+    tries,
     edit rng,
     strand => strand.cells().size + if has_patch(design, strand) { strand.grid.size() } else { 0 },
   )
@@ -33,7 +34,7 @@ fn has_patch(design: Design, strand: Strand) -> Bool {
 // A spine along the frame always works, and the others have to beat it. A link to paint that's off
 // the spine goes out and back, so it's two cells wide. The later tries make such paint a stop on
 // the spine, whose own links are one cell wide.
-fn search(design: Design, edit rng: Rng, cost: fn(Strand) -> Int) -> Strand {
+fn search(design: Design, tries: Int, edit rng: Rng, cost: fn(Strand) -> Int) -> Strand {
   blocks = Blocks(design)
   var best = filling.fill(blocks, spine.along_frame(blocks), false, edit rng)
     else panic("all paint can be reached from the frame")

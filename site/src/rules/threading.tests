@@ -1,13 +1,13 @@
 import random
 import ./design { Door, board }
 import ./pictures { Picture, from_art }
-import ./samples { Recipe }
+import ./samples { Pattern, Recipe }
 
 // Checks that the path fills the picture, and is never three cells wide outside it. Returns how
 // many of its cells are outside.
-fn count_strays(design: Design) -> Int {
+fn count_strays(design: Design, tries: Int = usual_tries) -> Int {
   var rng = random.new(design.seed)
-  cells = thread(design, edit rng).cells()
+  cells = thread(design, edit rng, tries: tries).cells()
   grid = design.detail.grid()
   visited = Set.of(cells)
   expect visited.size == cells.size
@@ -94,6 +94,11 @@ test "links that would make a patch are laid another way" {
   var design = from_art("#\n.#.#\n.\n#....#")
   design.place_doors(Door { edge: :left, along: 2 }, Door { edge: :up, along: 7 })
   var rng = random.new(design.seed)
-  expect has_patch(design, search(design, edit rng, strand => strand.cells().size))
+  expect has_patch(design, search(design, usual_tries, edit rng, strand => strand.cells().size))
   _ = count_strays(design)
+}
+
+// With no tries at all, this is as unlucky as a search can be.
+test "a thin path doesn't depend on luck" (recipe: Recipe, pattern: Pattern) {
+  for design in [recipe.design(), pattern.design()] { _ = count_strays(design, tries: 0) }
 }
