@@ -23,6 +23,16 @@ pub fn Blocks.at_door(self, door: Door) -> Int {
   }
 }
 
+// Posts stand in every other row and column, counting in from the nearer edge. The rows and
+// columns between them lead everywhere, and are one block wide.
+pub fn Blocks.is_post(self, block: Int) -> Bool {
+  is_odd_from_edge(@grid.x(block), @grid.side) and is_odd_from_edge(@grid.y(block), @grid.side)
+}
+
+fn is_odd_from_edge(position: Int, side: Int) -> Bool {
+  min(position, side - 1 - position) % 2 == 1
+}
+
 // The two cells along one side of a block.
 pub fn Blocks.side(self, block: Int, side: Direction) -> (Int, Int) {
   corner = @cells.at(@grid.x(block) * 2, @grid.y(block) * 2)

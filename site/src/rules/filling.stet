@@ -10,6 +10,7 @@ import ./strand { Strand }
 
 pub type Filling {
   blocks: Blocks,
+  avoids_posts: Bool,
   is_threaded: List<Bool>,
   pub readonly strand: Strand,
 
@@ -18,9 +19,16 @@ pub type Filling {
 }
 
 // Returns none if the spine leaves some paint out of reach.
-pub fn fill(blocks: Blocks, line: [Int], takes_second_lane: Bool, edit rng: Rng) -> Filling? {
+pub fn fill(
+  blocks: Blocks,
+  line: [Int],
+  takes_second_lane: Bool,
+  edit rng: Rng,
+  avoids_posts: Bool = false,
+) -> Filling? {
   var filling = Filling {
     blocks,
+    avoids_posts,
     is_threaded: List.filled(blocks.grid.size(), false),
     strand: spine.lay(blocks, line, takes_second_lane),
   }
@@ -94,7 +102,8 @@ fn Filling.shortest_link(self) -> List<Int>? {
 
 fn Filling.free_neighbor(self, block: Int, direction: Direction) -> Int? {
   neighbor = try @blocks.grid.step(block, direction)
-  if @is_threaded[neighbor] { none } else { neighbor }
+  is_barred = @avoids_posts and @blocks.is_post(neighbor) and not @blocks.is_painted[neighbor]
+  if @is_threaded[neighbor] or is_barred { none } else { neighbor }
 }
 
 // The strand can only bulge out of a block by a side that it runs along.

@@ -12,7 +12,9 @@ expect attempt(Design()) is none
 // There's no puzzle unless it keeps every rule, so these only have to make one.
 test "any design makes a puzzle" (recipe: Recipe) { expect attempt(recipe.design()) is not none }
 
-test "any pattern makes a puzzle" (pattern: Pattern) { expect attempt(pattern.design()) is not none }
+test "any pattern makes a puzzle" (pattern: Pattern) {
+  expect attempt(pattern.design()) is not none
+}
 
 test "each picture makes a puzzle, at each detail" {
   for picture in Picture.all {

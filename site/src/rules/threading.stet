@@ -16,12 +16,29 @@ const usual_tries = 20
 pub fn thread(design: Design, edit rng: Rng, tries: Int = usual_tries) -> Strand {
   shortest = search(design, tries, edit rng, strand => strand.cells().size)
   if not has_patch(design, shortest) { return shortest }
-  search(
+  thinnest = search(
     design,
     tries,
     edit rng,
     strand => strand.cells().size + if has_patch(design, strand) { strand.grid.size() } else { 0 },
   )
+  if has_patch(design, thinnest) { between_posts(design, edit rng) } else { thinnest }
+}
+
+// This strays further than a search does, but can't make a patch. A patch lies across two blocks by
+// two, and one of those is always a post, which the path only enters if it's painted.
+fn between_posts(design: Design, edit rng: Rng) -> Strand {
+  blocks = Blocks(design)
+  line = spine.along_frame(blocks)
+
+  // Doors that are side by side can have only posts in front of them. The other lane leads round.
+  for takes_second_lane in [false, true] {
+    if filling.fill(blocks, line, takes_second_lane, edit rng, avoids_posts: true) is some(filled) {
+      return filled.strand
+    }
+  }
+
+  panic("all paint can be reached between the posts")
 }
 
 fn has_patch(design: Design, strand: Strand) -> Bool {

@@ -1,5 +1,6 @@
 import random
-import ./design { Door, board }
+import ./design { Detail, Door, board }
+import ./grid { Direction }
 import ./pictures { Picture, from_art }
 import ./samples { Pattern, Recipe }
 
@@ -101,4 +102,20 @@ test "links that would make a patch are laid another way" {
 // With no tries at all, this is as unlucky as a search can be.
 test "a thin path doesn't depend on luck" (recipe: Recipe, pattern: Pattern) {
   for design in [recipe.design(), pattern.design()] { _ = count_strays(design, tries: 0) }
+}
+
+// Paint only adds to the ways between the posts, so what's left to try is the doors.
+test "the way between the posts is open from every pair of doors" {
+  set_time_limit(120s)
+  var design = Design(), rng = random.new(0)
+  design.paint(board.at(9, 9), true)
+  design.detail = each(Detail.roomy, Detail.fine)
+  middle = design.detail.grid().at(9, 9) * design.detail.cells_per_square
+  doors = Direction.all.flat_map(edge => List.filled_by(18, i => Door { edge, along: i + 1 }))
+  for entrance in doors {
+    for exit in doors {
+      design.place_doors(entrance, exit)
+      expect between_posts(design, edit rng).has(middle)
+    }
+  }
 }
