@@ -30,3 +30,12 @@ test "the heading and the choice of sheets reach the paper" {
   tab.set_printing(true)
   expect tab.texts(css("h1, h2, h3")) == ["For Mia"]
 }
+
+test "the heading is still there after a reload" {
+  tab = open_tab("/")
+  tab.click("Print")
+  tab.type("Heading Don’t give the picture away!", "For Mia")
+  tab.reload()
+  tab.click("Print")
+  expect tab.texts(css(".proofs h3")) == ["For Mia", "The answer"]
+}

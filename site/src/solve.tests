@@ -1,6 +1,8 @@
 import test_tabs { BrowserTab, css, open_tab, wait }
 import ./hands { open_cleared, stroke }
 import ./reading { Spot, cells_drawn, maze_drawn }
+import ./rules/code
+import ./rules/pictures { Picture }
 
 with test_tabs
 
@@ -158,4 +160,11 @@ test "a press far from the tip doesn't move it" {
   point(tab, (32, 30))
   tab.pointer_up()
   expect trail(tab).size == 1
+}
+
+test "a friend's trail is still there after a reload" {
+  tab = open_tab("/?maze={code.encode(Picture.cat.design())}")
+  tab.click("Hint")
+  tab.reload()
+  expect trail(tab).size == 13
 }
