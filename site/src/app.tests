@@ -1,4 +1,7 @@
 import test_tabs { css, open_tab }
+import ./reading { cells_drawn }
+import ./rules/code
+import ./rules/pictures { Picture }
 
 with test_tabs
 
@@ -17,4 +20,42 @@ test "pressing things at random breaks nothing" {
   tab.run_random_steps(80)
   tab.visit("/")
   expect tab.is_visible("Your picture")
+}
+
+// The link is to the very design that she has as her own cat.
+type Place = own_cat | own_fish | linked_cat
+type Deed = nothing | hint | start_over | type_heading
+type Visits = List<(Place, Deed)> where it.size <= 6
+
+test "each maze's trail, and the heading, are as they were left each time the page loads" (
+  visits: Visits,
+) {
+  set_time_limit(120s)
+  tab = open_tab("/")
+  var hints = Map<Place, Int>(), heading = "What’s hiding in this maze?"
+  for i, (place, deed) in visits + visits {
+    if place == :linked_cat {
+      tab.visit("/?maze={code.encode(Picture.cat.design())}")
+    } else {
+      tab.visit("/")
+      for step in [if place == :own_cat { "Cat" } else { "Fish" }, "Print"] { tab.click(step) }
+      expect tab.texts(css(".proofs .question h3")) == [heading]
+      if deed == :type_heading {
+        heading = "For Mia {i}"
+        tab.type("Heading Don’t give the picture away!", heading)
+      }
+
+      tab.click("Solve")
+    }
+
+    edit taken = hints.get_or_insert(place, 0)
+    expect cells_drawn(tab, "#game .trail").size == 1 + 12 * taken
+    if deed == :hint {
+      tab.click("Hint")
+      taken += 1
+    } else if deed == :start_over and taken > 0 {
+      tab.click("Start over")
+      taken = 0
+    }
+  }
 }
