@@ -1,3 +1,4 @@
+import random
 import test_tabs { css, open_tab }
 import ./reading { cells_drawn }
 import ./rules/code
@@ -25,12 +26,12 @@ test "pressing things at random breaks nothing" {
 // The link is to the very design that she has as her own cat.
 type Place = own_cat | own_fish | linked_cat
 type Deed = nothing | hint | start_over | type_heading
-type Visits = List<(Place, Deed)> where it.size <= 6
 
-test "each maze's trail, and the heading, are as they were left each time the page loads" (
-  visits: Visits,
-) {
+test "each maze's trail, and the heading, are as they were left each time the page loads" {
   set_time_limit(120s)
+  var visits = Place.all.flat_map(place => Deed.all.map(deed => (place, deed)))
+  var rng = random.new(each(0..4))
+  rng.shuffle(edit visits)
   tab = open_tab("/")
   var hints = Map<Place, Int>(), heading = "What’s hiding in this maze?"
   for i, (place, deed) in visits + visits {

@@ -1,5 +1,6 @@
 // The printed sheets, and the screen that sets them up.
 import icons { Icon }
+import storage
 import ./maze_art { MazeArt }
 import ./rules/puzzle { Puzzle }
 
@@ -12,9 +13,13 @@ pub table Pages | label: Str                | has_maze: Bool | has_answer: Bool 
 }
 
 pub var pages = Pages.both
-var typed_heading = ""
+live typed_heading = storage.slot("heading", "", area: :session)
 
-pub live heading = if @typed_heading.is_blank() { usual_heading } else { @typed_heading.trim() }
+pub live heading = if @typed_heading.value.is_blank() {
+  usual_heading
+} else {
+  @typed_heading.value.trim()
+}
 
 pub view PrintScreen(puzzle: Puzzle) {
   <div class="print-room">
@@ -22,7 +27,12 @@ pub view PrintScreen(puzzle: Puzzle) {
       <h2>"Put it on paper"</h2>
       <label>
         "Heading"
-        <input maxlength="60" placeholder={usual_heading} value={edit @typed_heading}/>
+        <input
+          maxlength="60"
+          placeholder={usual_heading}
+          value={@typed_heading.value}
+          on.input={@typed_heading.set(value)}
+        />
         <small>"Don’t give the picture away!"</small>
       </label>
       <fieldset>

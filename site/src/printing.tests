@@ -39,3 +39,11 @@ test "the heading is still there after a reload" {
   tab.click("Print")
   expect tab.texts(css(".proofs h3")) == ["For Mia", "The answer"]
 }
+
+test "a heading can be typed when nothing can be saved" {
+  tab = open_tab("/")
+  tab.set_storage_full(true)
+  tab.click("Print")
+  tab.type("Heading Don’t give the picture away!", "For Mia")
+  expect tab.texts(css(".proofs h3")) == ["For Mia", "The answer"]
+}

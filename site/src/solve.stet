@@ -1,18 +1,26 @@
 // The screen for tracing a way through the maze.
 import icons { Icon }
+import json { Json }
+import storage
 import extra/zoomable { Zoomable }
 import extra/zoomable/zoom { Zoom }
 import ./keys { direction_of }
 import ./maze_art { MazeArt, cell_under, place_of }
-import ./rules/design { Design }
+import ./rules/code
 import ./rules/puzzle { Puzzle }
 import ./rules/tracing
+import ./sharing
 
 // A press this near the tip, as a share of the maze's width, picks up the pencil. Any other pans.
 const grip = 8
 
-// It's kept while another screen shows, but only counts for the design that it was made in.
-var progress: (Design, Int)? = none
+// The cell where the tip was left in each maze.
+data Tips { cells: Map<Text, Int> = Map() }
+Tips is Json
+
+// Each tab has its own, so two people don't move each other's pencils. It's saved at every move,
+// and a notice would come back each time that failed.
+live tips = storage.slot("tips", Tips {}, area: :session, shows_notice: false)
 
 // The view stops short of the maze's edges, so that the maze still fills it.
 fn centered_on(x: F64, y: F64, scale: F64) -> Zoom {
@@ -22,7 +30,10 @@ fn centered_on(x: F64, y: F64, scale: F64) -> Zoom {
 
 pub view SolveScreen(puzzle: Puzzle, children: view()) {
   live maze = puzzle.maze
-  live tip = if @progress is some((design, cell)) and design == puzzle.design {
+
+  // A link opens unsolved, even in the tab where its maker has just solved it.
+  live name = "{if sharing.is_guest { "link" } else { "own" }} {code.encode(puzzle.design)}"
+  live tip = if @tips.value.cells.get(@name) is some(cell) and @maze.grid.has(cell) {
     cell
   } else {
     @maze.entrance()
@@ -41,8 +52,13 @@ pub view SolveScreen(puzzle: Puzzle, children: view()) {
     @framing = Zoom()
   }
 
+  fn put_tip(cell: Int) {
+    key = @name
+    if cell != @tip { @tips.change(it => it.cells[key] = cell) }
+  }
+
   fn move_to(cell: Int) {
-    if not @is_solved { @progress = (puzzle.design, cell) }
+    if not @is_solved { put_tip(cell) }
   }
 
   // Keys and hints can take the tip out of sight when the maze is zoomed in, so the view follows.
@@ -53,7 +69,7 @@ pub view SolveScreen(puzzle: Puzzle, children: view()) {
   }
 
   fn start_over() {
-    @progress = none
+    put_tip(@maze.entrance())
     @framing = Zoom()
     Window.focus("game")
   }

@@ -168,3 +168,20 @@ test "a friend's trail is still there after a reload" {
   tab.reload()
   expect trail(tab).size == 13
 }
+
+test "tracing goes on when nothing can be saved" {
+  tab = open_tab("/")
+  tab.set_storage_full(true)
+  for step in ["Solve", "Hint", "Hint"] { tab.click(step) }
+  expect trail(tab).size == 25
+}
+
+test "a saved tip that isn't in the maze starts at the entrance" {
+  tab = open_tab("/")
+  name = "own {code.encode(Picture.cat.design())}"
+  (cell, is_in_maze) = each((-1, false), (1599, true), (1600, false))
+  tab.store(:session, "tips", json.encode(Tips { cells: Map.of([name], key => (key, cell)) }))
+  tab.reload()
+  tab.click("Solve")
+  expect (trail(tab).size > 1) == is_in_maze
+}
