@@ -31,6 +31,16 @@ test "a saved design that can't be read gives the first picture" {
   expect painted(tab) == cat
 }
 
+// A later version of the page may have saved it, and that version could still read it.
+test "a saved design that can't be read is set aside, and not written over" {
+  unreadable = each(`"AgMDARAAAAA"`, `{"version":2}`)
+  tab = open_blank_tab()
+  tab.store(:local, "design", unreadable)
+  tab.visit("/")
+  tab.click("Shuffle")
+  expect tab.stored(:local, "design.unread") == unreadable
+}
+
 test "drawing goes on when nothing can be saved" {
   tab = open_tab("/")
   tab.set_storage_full(true)
