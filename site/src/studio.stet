@@ -1,4 +1,5 @@
 // The design that's being worked on, and the tool in hand.
+import json
 import storage
 import extra/undo
 import ./building
@@ -10,7 +11,7 @@ import ./rules/tools { Tool }
 // A stroke works on a draft, so the maze is only remade once, when the stroke ends.
 type Stroke { pointer: Int, tool: Tool, last: Square, draft: Design }
 
-live saved = storage.slot("design", "", on.outside_change: load())
+live saved = storage.slot("design", "", from_text: read_code, on.outside_change: load())
 
 // This is kept apart from what's saved, so that the page still works if nothing can be saved.
 pub var design = saved_design()
@@ -105,6 +106,12 @@ fn change_to(take changed: Design) {
   if changed == @design { return }
   @history.record(replace(edit @design, changed))
   save()
+}
+
+// The slot keeps a copy of any text that this refuses, before it saves over it.
+fn read_code(text: Str) -> Text? {
+  design_code = try json.try_decode<Text>(text)
+  if code.decode(design_code) is none { none } else { design_code }
 }
 
 fn saved_design() -> Design { code.decode(@saved.value) else Picture.cat.design() }
