@@ -30,6 +30,16 @@ test "Undo in the middle of a stroke takes back just that stroke" {
   expect painted(tab) == []
 }
 
+test "Shuffle in the middle of a stroke keeps what has been drawn" {
+  tab = open_cleared()
+  point(tab, (4, 4))
+  tab.pointer_down()
+  point(tab, (6, 4))
+  tab.press("s")
+  tab.pointer_up()
+  expect painted(tab) == [(4, 4), (5, 4), (6, 4)]
+}
+
 test "the drawing shortcuts do nothing on the other screens" {
   tab = open_tab("/")
   tab.click("Rocket")
