@@ -91,6 +91,34 @@ test "a stroke that's cut short by the help doesn't go on once that has closed" 
   expect painted(tab) == []
 }
 
+// Undo is left out, since it's meant to take the stroke back.
+test "whatever else is pressed during a stroke, it's still there or one Undo away" {
+  tab = open_cleared()
+  tab.focus(css("#board"))
+  tab.finger_down(css("#board"), 3.5, 3.5)
+  tab.finger_move(css("#board"), 5.5, 3.5)
+  (control, key) = each(
+    (css("#board"), "s"),
+    (css("#board"), "2"),
+    (css("#board"), "m"),
+    (css("#board"), "?"),
+    (css("#board"), "space"),
+    (css("#board"), "shift+down"),
+    (css("#board"), "ctrl+shift+z"),
+    ("Fine", "enter"),
+    ("Clear", "enter"),
+    ("Fish", "enter"),
+    ("Draw", "right"),
+  )
+  tab.press_in(control, key)
+  tab.finger_up()
+  tab.press("escape")
+  tab.click("Draw")
+  line = [(3, 3), (4, 3), (5, 3)]
+  if painted(tab) != line { tab.click("Undo") }
+  expect painted(tab) == line
+}
+
 test "the right button doesn't paint" {
   tab = open_cleared()
   tab.right_click(css("#board"))
