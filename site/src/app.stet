@@ -25,6 +25,11 @@ table Screen | label: Str {
 
 var screen = Screen.draw
 
+fn show(chosen: Screen) {
+  studio.finish_stroke()
+  @screen = chosen
+}
+
 view Page() {
   <div
     class="page"
@@ -45,7 +50,7 @@ view MakerPage() {
       aria-label="Screens"
       items={Screen.all}
       selected={@screen}
-      on.select={@screen = value}
+      on.select={show(value)}
       on.pointerup={await focus_maze()}
     >
       view label(item) { {item.label} }

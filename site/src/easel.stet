@@ -40,7 +40,7 @@ pub view Easel() {
     role="application"
     aria-label="Drawing board. The arrow keys move, and Space uses the tool."
     tabindex="0"
-    on.mount={studio.abandon_stroke()}
+    on.mount={studio.finish_stroke()}
     on.keydown={press_key(event)}
     on.pointerdown={if event.button == 0 { studio.begin_stroke(event.id, square_under(event)) }}
     on.pointermove={studio.continue_stroke(event.id, square_under(event))}

@@ -75,9 +75,10 @@ test "a stroke that's cut short by leaving the screen doesn't block the next one
   tab.finger_down(css("#board"), 3.5, 3.5)
   tab.press_in("Draw", "right")
   tab.finger_up()
+  expect tab.is_visible(css("#game"))
   tab.click("Draw")
   stroke(tab, [(7, 7)])
-  expect painted(tab) == [(7, 7)]
+  expect painted(tab) == [(3, 3), (7, 7)]
 }
 
 test "a stroke that's cut short by the help doesn't go on once that has closed" {
@@ -88,7 +89,7 @@ test "a stroke that's cut short by the help doesn't go on once that has closed" 
   tab.pointer_up()
   tab.press("escape")
   point(tab, (7, 7))
-  expect painted(tab) == []
+  expect painted(tab) == [(3, 3)]
 }
 
 // Undo is left out, since it's meant to take the stroke back.

@@ -36,7 +36,8 @@ var listener = shortcuts.Listener()
 var is_helping = false
 
 pub fn open_help() {
-  studio.abandon_stroke()
+  // The board won't hear the stroke end once it's covered.
+  studio.finish_stroke()
   @is_helping = true
 }
 

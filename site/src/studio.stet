@@ -46,48 +46,46 @@ pub fn continue_stroke(pointer: Int, square: Square) {
 }
 
 pub fn end_stroke(pointer: Int) {
-  if @stroke is some(current) and current.pointer == pointer { change_to(current.draft) }
+  if @stroke?.pointer == pointer { finish_stroke() }
 }
 
 pub fn cancel_stroke(pointer: Int) {
   if @stroke?.pointer == pointer { @stroke = none }
 }
 
-// For when the board has been covered or taken away, and so won't hear the stroke end.
-pub fn abandon_stroke() { @stroke = none }
+// Keeps what has been drawn so far, even if the pointer is still down.
+pub fn finish_stroke() {
+  if @stroke.take() is some(current) { record(current.draft) }
+}
 
 // A whole stroke at once, as the keyboard makes.
 pub fn mark(from: Square, to: Square) {
-  var marked = @design
-  @tool.use(edit marked, from, @is_mirrored)
-  @tool.drag(edit marked, from, to, @is_mirrored)
-  change_to(marked)
+  change(it => {
+    @tool.use(edit it, from, @is_mirrored)
+    @tool.drag(edit it, from, to, @is_mirrored)
+  })
 }
 
 pub fn clear() {
-  var blank = Design()
-  blank.place_doors(@design.entrance, @design.exit)
-  blank.detail = @design.detail
-  change_to(blank)
+  change(it => {
+    before = replace(edit it, Design())
+    it.place_doors(before.entrance, before.exit)
+    it.detail = before.detail
+  })
 }
 
 pub fn open_picture(picture: Picture) {
-  var opened = picture.design()
-  opened.detail = @design.detail
-  change_to(opened)
+  change(it => {
+    before = replace(edit it, picture.design())
+    it.detail = before.detail
+  })
 }
 
-pub fn set_detail(detail: Detail) {
-  var changed = @design
-  changed.detail = detail
-  change_to(changed)
-}
+pub fn set_detail(detail: Detail) { change(it => it.detail = detail) }
 
 // Any seed but the present one will do.
 pub fn shuffle() {
-  var changed = @design
-  changed.seed = (changed.seed + 1 + Random.below(seed_count - 1)) % seed_count
-  change_to(changed)
+  change(it => it.seed = (it.seed + 1 + Random.below(seed_count - 1)) % seed_count)
 }
 
 pub fn step_back() {
@@ -96,13 +94,20 @@ pub fn step_back() {
 }
 
 pub fn step_forward() {
-  @stroke = none
+  finish_stroke()
   if @history.redo(edit @design) { save() }
 }
 
+// A change in the middle of a stroke comes after that stroke.
+fn change(make_change: fn(edit Design)) {
+  finish_stroke()
+  var changed = @design
+  make_change(edit changed)
+  record(changed)
+}
+
 // Makes one step for Undo.
-fn change_to(take changed: Design) {
-  @stroke = none
+fn record(take changed: Design) {
   if changed == @design { return }
   @history.record(replace(edit @design, changed))
   save()
