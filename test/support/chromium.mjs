@@ -1,5 +1,5 @@
-// Drives a built site in Chromium, for what a page test can't do: split it into sheets of paper, or
-// go on after a panic.
+// Drives a built site in Chromium, for what a page test can't do: split it into sheets of paper,
+// lose the release of a mouse button, or go on after a panic.
 import { spawn } from "node:child_process";
 import { once } from "node:events";
 import { mkdtemp, readFile, rm } from "node:fs/promises";
@@ -56,11 +56,16 @@ async function openTab(sendToBrowser, origin) {
   const { sessionId } = await sendToBrowser("Target.attachToTarget", { targetId, flatten: true });
   const send = (method, params) => sendToBrowser(method, params, sessionId);
 
-  // Runs a function in the page until it returns true.
+  // Runs a function in the page, and returns its result.
+  async function run(code, argument) {
+    const expression = `(${code})(${JSON.stringify(argument)})`;
+    const params = { expression, returnByValue: true, awaitPromise: true };
+    return (await send("Runtime.evaluate", params)).result.value;
+  }
+
   async function until(check, argument) {
-    const expression = `(${check})(${JSON.stringify(argument)})`;
     const deadline = Date.now() + patienceMs;
-    while ((await send("Runtime.evaluate", { expression })).result.value !== true) {
+    while (await run(check, argument) !== true) {
       if (Date.now() > deadline) throw new Error(`Gave up waiting for ${argument}`);
       await sleep(50);
     }
@@ -68,6 +73,7 @@ async function openTab(sendToBrowser, origin) {
 
   return {
     send,
+    run,
     visit: (path) => send("Page.navigate", { url: origin + path }),
     see: (selector) => until((wanted) => document.querySelector(wanted) !== null, selector),
     click: (label) => until((wanted) => {
