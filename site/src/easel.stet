@@ -1,5 +1,6 @@
 // The coarse grid to paint on, with a preview of where the route will leave the picture.
 import ./keys { direction_of }
+import ./pointers { is_hovering }
 import ./rules/design { Door, Square, board }
 import ./rules/grid { opposite }
 import ./rules/paths
@@ -43,7 +44,10 @@ pub view Easel() {
     on.mount={studio.finish_stroke()}
     on.keydown={press_key(event)}
     on.pointerdown={if event.button == 0 { studio.begin_stroke(event.id, square_under(event)) }}
-    on.pointermove={studio.continue_stroke(event.id, square_under(event))}
+    on.pointermove={
+      if is_hovering(event) { studio.end_stroke(event.id) }
+      studio.continue_stroke(event.id, square_under(event))
+    }
     on.pointerup={studio.end_stroke(event.id)}
     on.pointercancel={studio.cancel_stroke(event.id)}
   >

@@ -6,6 +6,7 @@ import extra/zoomable { Zoomable }
 import extra/zoomable/zoom { Zoom }
 import ./keys { direction_of }
 import ./maze_art { MazeArt, cell_under, place_of }
+import ./pointers { is_hovering }
 import ./rules/code
 import ./rules/puzzle { Puzzle }
 import ./rules/tracing
@@ -84,6 +85,7 @@ pub view SolveScreen(puzzle: Puzzle, children: view()) {
   }
 
   fn drag(event: PointerEvent) {
+    if is_hovering(event) { let_go(event) }
     if @pencil == event.id {
       move_to(tracing.toward(@maze, @tip, cell_under(event, @maze.grid)))
     }

@@ -32,6 +32,9 @@ pub fn toggle_mirror() { @is_mirrored = not @is_mirrored }
 // Only the first pointer draws, so a second finger or a resting palm leaves no mark.
 pub fn begin_stroke(pointer: Int, square: Square) {
   if @stroke is some(other) and other.pointer != pointer { return }
+
+  // This pointer's last stroke is still going if its release was lost.
+  finish_stroke()
   held = @tool.for_press(@design, square)
   var marked = @design
   held.use(edit marked, square, @is_mirrored)
