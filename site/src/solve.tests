@@ -92,6 +92,19 @@ test "when it's zoomed in, a hint brings the tip into view" {
   expect frame.overlaps(tab.bounding_box(css("#game .trail")))
 }
 
+test "when it's zoomed right in, a drag from the side of the view pans" {
+  tab = open_tab("/")
+  for step in ["Solve", "Zoom in", "Zoom in", "Zoom in", "Hint"] { tab.click(step) }
+  (before, maze) = (trail(tab), tab.bounding_box(css("#game")))
+  halfway_down = tab.bounding_box(css(".sheet")).height / 2.0
+  tab.point_at(css(".sheet"), 20.0, halfway_down)
+  tab.pointer_down()
+  tab.point_at(css(".sheet"), 80.0, halfway_down)
+  tab.pointer_up()
+  expect tab.bounding_box(css("#game")) != maze
+  expect trail(tab) == before
+}
+
 test "a hint doesn't move a maze that isn't zoomed in, and solving it zooms back out" {
   (tab, _) = open_small()
   whole = tab.bounding_box(css("#game"))
