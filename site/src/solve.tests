@@ -105,6 +105,35 @@ test "when it's zoomed right in, a drag from the side of the view pans" {
   expect trail(tab) == before
 }
 
+test "at any zoom, a drag from beside the tip traces, and one from well away from it doesn't" {
+  set_time_limit(120s)
+  tab = open_tab("/")
+  tab.click(each("Roomy", "Fine"))
+  answer = cells_drawn(tab, "#preview .trail")
+  tab.click("Solve")
+  for zoom in 0..4 {
+    if zoom > 0 { tab.click("Zoom in") }
+    tab.click("Hint")
+    done = trail(tab).size
+    point(tab, answer[done])
+    tab.pointer_down()
+    point(tab, answer[done + 1])
+    tab.pointer_up()
+    expect trail(tab) == answer[..done + 2]
+
+    // This starts a third of the view from the tip, and ends on the trail.
+    tab.click("Hint")
+    (before, frame) = (trail(tab), tab.bounding_box(css(".sheet")))
+    tip = tab.bounding_box(css("#game .tip"))
+    (x, y) = (tip.x + tip.width / 2.0 - frame.x, tip.y + tip.height / 2.0 - frame.y)
+    tab.point_at(css(".sheet"), x + frame.width / 3.0, y)
+    tab.pointer_down()
+    point(tab, before[before.size - 3])
+    tab.pointer_up()
+    expect trail(tab) == before
+  }
+}
+
 test "a hint doesn't move a maze that isn't zoomed in, and solving it zooms back out" {
   (tab, _) = open_small()
   whole = tab.bounding_box(css("#game"))
