@@ -12,8 +12,9 @@ import ./rules/puzzle { Puzzle }
 import ./rules/tracing
 import ./sharing
 
-// A press this near the tip, as a share of the maze's width, picks up the pencil. Any other pans.
-const grip = 8
+// A press this near the tip, as a share of the view's width, picks up the pencil. So does one on a
+// cell beside it. Any other pans.
+const grip = 0.125
 
 // The cell where the tip was left in each maze.
 data Tips { cells: Map<Text, Int> = Map() }
@@ -77,7 +78,8 @@ pub view SolveScreen(puzzle: Puzzle, children: view()) {
 
   fn press(event: PointerEvent) {
     cell = cell_under(event, @maze.grid)
-    is_near = @maze.grid.distance(cell, @tip) <= @maze.grid.side / grip
+    cells_in_view = F64(@maze.grid.side) / @framing.scale
+    is_near = F64(@maze.grid.distance(cell, @tip)) <= max(grip * cells_in_view, 1.0)
     if @is_solved or event.button != 0 or not is_near { return }
     event.stop_propagation()
     @pencil = event.id
