@@ -1,5 +1,5 @@
 // Drives a built site in Chromium, for what a page test can't do: split it into sheets of paper,
-// lose the release of a mouse button, or go on after a panic.
+// refuse the clipboard, lose the release of a mouse button, or go on after a panic.
 import { spawn } from "node:child_process";
 import { once } from "node:events";
 import { mkdtemp, readFile, rm } from "node:fs/promises";
