@@ -57,3 +57,18 @@ test "help opens and closes" {
   tab.click("Got it")
   expect tab.count(role(:dialog)) == 0
 }
+
+// Alt or Command with the left arrow is the browser's Back.
+test "an arrow key that's meant for the browser moves neither the cursor nor the pencil" {
+  tab = open_tab("/")
+  for (screen, drawing) in [("Draw", "#board"), ("Solve", "#game")] {
+    tab.click(screen)
+    marks = css("#board .cursor, #game .tip")
+    for modifier in ["alt+", "ctrl+", "meta+", ""] {
+      before = (tab.attribute(marks, "x"), tab.attribute(marks, "d"))
+      tab.press_in(css(drawing), "{modifier}right")
+      has_moved = (tab.attribute(marks, "x"), tab.attribute(marks, "d")) != before
+      expect has_moved == modifier.is_empty()
+    }
+  }
+}
