@@ -26,7 +26,7 @@ pub view Easel() {
     if event.key == " " or event.key == "Enter" {
       studio.mark(@cursor, @cursor)
     } else {
-      direction = direction_of(event.key) else return
+      direction = direction_of(event) else return
       ahead = board.step(@cursor, direction) else @cursor
       if event.shift { studio.mark(@cursor, ahead) }
       @cursor = ahead

@@ -5,8 +5,10 @@ import ./rules/grid { Direction }
 import ./rules/tools { Tool }
 import ./studio
 
-pub fn direction_of(key: Str) -> Direction? {
-  match key {
+// With Alt, Control or Command, an arrow is the browser's, which may use it to go back.
+pub fn direction_of(event: KeyEvent) -> Direction? {
+  if event.alt or event.ctrl or event.meta { return none }
+  match event.key {
     "ArrowUp" => :up
     "ArrowRight" => :right
     "ArrowDown" => :down

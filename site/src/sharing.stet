@@ -33,6 +33,11 @@ pub view CopyLink(design: Design) {
 
   <button on.click={copy_link()}><Icon name={icons.link}/>"Copy a link to this maze"</button>
   if @uncopied is some(link) {
-    <label>"This browser wouldn’t copy it, so here it is" <input readonly value={link}/></label>
+    <label>
+      "This browser wouldn’t copy it, so here it is"
+
+      // Its arrow keys select the link, and mustn't move through the maze.
+      <input readonly value={link} on.keydown={event.stop_propagation()}/>
+    </label>
   }
 }

@@ -98,7 +98,7 @@ pub view SolveScreen(puzzle: Puzzle, children: view()) {
   }
 
   fn steer(event: KeyEvent) {
-    direction = direction_of(event.key) else return
+    direction = direction_of(event) else return
     event.prevent_default()
     event.stop_propagation()
     move_and_follow(tracing.slide(@maze, @tip, direction))
