@@ -47,3 +47,11 @@ test "a heading can be typed when nothing can be saved" {
   tab.type("Heading Don’t give the picture away!", "For Mia")
   expect tab.texts(css(".proofs h3")) == ["For Mia", "The answer"]
 }
+
+test "the help isn't printed over the maze" {
+  tab = open_tab("/")
+  tab.click("Help")
+  expect tab.is_visible("How it works")
+  tab.set_printing(true)
+  expect tab.texts(css("h1, h2, h3")) == ["What’s hiding in this maze?", "The answer"]
+}
