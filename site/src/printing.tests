@@ -1,4 +1,4 @@
-import test_tabs { css, open_tab }
+import test_tabs { css, open_tab, wait }
 import ./reading { cells_drawn, maze_drawn }
 
 with test_tabs
@@ -54,4 +54,37 @@ test "the help isn't printed over the maze" {
   expect tab.is_visible("How it works")
   tab.set_printing(true)
   expect tab.texts(css("h1, h2, h3")) == ["What’s hiding in this maze?", "The answer"]
+}
+
+type Overlay = help | tooltip | toast | notice
+
+test "whatever is open over the page, the paper has only the sheets on it" {
+  tab = open_tab("/")
+  tab.set_printing(true)
+  sheets = tab.screen()
+  tab.set_printing(false)
+  words = match each(Overlay.tooltip, Overlay.toast, Overlay.notice, Overlay.help) {
+    :tooltip => {
+      tab.hover("Shuffle")
+      wait(2s)
+      "Another maze of the same picture"
+    }
+    :toast => {
+      for step in ["Solve", "Copy a link to this maze"] { tab.click(step) }
+      "Link copied."
+    }
+    :notice => {
+      tab.set_storage_full(true)
+      tab.click("Shuffle")
+      "couldn't be saved"
+    }
+    :help => {
+      for step in ["Print", "Help"] { tab.click(step) }
+      "Keys for drawing"
+    }
+  }
+
+  expect tab.screen().contains(words)
+  tab.set_printing(true)
+  expect tab.screen() == sheets
 }
