@@ -49,6 +49,11 @@ await withTab(process.env.SITE, async (tab) => {
   await tab.see("input[maxlength='60']:not(:placeholder-shown)");
   await expectSheets(tab, [maze, answer], "the heading is as long as it can be");
 
+  await tab.click("Help");
+  await tab.see("dialog[open]");
+  await expectSheets(tab, [maze, answer], "the help is open");
+  await tab.click("Got it");
+
   await tab.click("Just the maze");
   await expectSheets(tab, [maze], "just the maze is chosen");
   await tab.click("Just the answer");

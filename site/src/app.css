@@ -59,5 +59,5 @@ main :global([role="tabpanel"]) {
 @media print {
   .page { padding: 0; }
 
-  .page:has(:global(#printout)) > :is(.masthead, main) { display: none; }
+  .page:has(:global(#printout)) > :global(:not(#printout)) { display: none; }
 }
