@@ -10,12 +10,33 @@ written in Stet. Stet's pages are experimental, and this one has only been tried
 - **Solve.** Trace it with a mouse, a finger or the arrow keys, or copy a link that opens it unsolved.
 - **Print.** The maze and its answer come out on separate sheets.
 
-The design is kept in the browser.
+The design is kept in the browser. The heading, and the trail in each maze, are kept for as long as
+their tab is open, even through a reload. Undo's history isn't.
 
     stet run --watch     # serves it at http://127.0.0.1:8080
     stet test --scripts  # needs Node 22.15 or later, and Chromium
     stet prove
     stet release         # writes the site to site/dist
+
+## Questions for the owner
+
+Changing the generator, for any of these, would give saved designs and links other mazes.
+
+1. **Is the picture hidden well enough?** Bold shapes are hard to make out, though their outline is
+   80 to 90% wall, where the rest of the maze is just under half. But at *Roomy*, a stroke that's
+   one square wide, as in a letter, shows as long straight corridors. Brushing just the picture also
+   gives it a texture of its own. The page could suggest *Fine* for thin strokes, or open the
+   outline more (`opening_chance` in texture.stet), which makes each wrong turn shorter.
+2. **Is *Harder* harder?** The route fills the shape, so inside it the brush adds corners, but no
+   choices. Along the outline of a ready-made picture, it turns about 22 wrong turns of 50 cells
+   each into 53 of 20. It could make fewer and deeper ones instead.
+3. **May one piece have a link?** The brief speaks of links between separate pieces. At *Roomy*,
+   about 1 thin scribble in 5 gets a link of a few cells, shown on the board, though it's all one
+   piece. Some shapes can't be filled without one, so the alternative is to leave some paint out.
+4. **Should the check limit a link's length?** It only limits the width, so the proofs would allow a
+   thin link that wandered over the whole board. With a limit, some designs might get no maze.
+5. **Should earlier pictures be kept?** There's one design. After Clear or a ready-made picture,
+   only Undo brings hers back, and not once the page is reloaded or another tab has changed it.
 
 ## The rules
 
@@ -56,9 +77,12 @@ It's also proved that:
 **Only tested:**
 
 - That building always succeeds, since a check that refused every maze would keep the proofs true.
-  The tests try generated designs and awkward ones, and a single longer run tried 60,000 more.
-- That links are short. On generated designs, the route strays no further than it would by going out
-  and back over each gap between the paint and the doors, with two squares to spare.
+  The tests try scattered paint, regular patterns and awkward designs. If the random search finds no
+  thin path, a longer one is laid out by rule, and that's tried from every pair of doors.
+- That links are short. On scattered paint, the route strays no further than it would by going out
+  and back over each gap between the paint and the doors, with two squares to spare. A dense, twiggy
+  shape can go a little over that, and the path that's laid out by rule can go well over.
+- That a design keeps its maze from one version of the page to the next, for three designs.
 - That the page shows what's proved. For generated designs and the ready-made pictures, page tests
   read the walls back from the SVG, and solve them with code of their own, from the board's entrance
   to its exit. They compare that route with the drawn answer and the board's paint and dots. For one
@@ -71,7 +95,8 @@ It's also proved that:
   those round it, and its walls are as dense, to within 5 in 100. At most 90% of its outline is
   wall, or 75% if it's brushed, and the longest straight wall on it averages at most 13 cells.
 - That brushed areas have more corners and forks, on the same pictures.
-- The tools, undo, tracing, zooming, saving and shared links.
+- The tools, undo, tracing, zooming, saving and shared links. test/mouse.mjs tries drags whose
+  release is lost, and test/clipboard.mjs a browser that won't copy.
 
 ## Choices that the brief left open
 
@@ -80,12 +105,12 @@ It's also proved that:
 - A link is one cell wide, or two where the route has to go out and back. A thin, branching shape
   can need a short link even though it's all one piece. To change a link, shuffle, move a door, or
   paint a bridge of your own.
-- The route fills the shape, so there's no room for wrong turns inside it. There, *Harder* only adds
-  corners.
-- The picture's outline is 80 to 90% wall, where the rest of the maze is just under half. Each
-  opening in it is a wrong turn, and more of them would each be shorter. *Harder* opens more.
-- A shared link holds the design and not the walls. A later version of the page would hide the same
-  picture, but perhaps in another maze.
+- Undo in the middle of a stroke takes that stroke back. Any other change in that tab, the help or
+  another screen ends it, and keeps what was drawn.
+- A shared link holds the design and not the walls, so a change to the generator would hide the same
+  picture in another maze. A link has its own trail, so it opens unsolved even for its maker.
+- A saved design that can't be read gives the cat, and is set aside in the browser's storage, as
+  `design.unread`.
 
 ## The code
 
@@ -95,7 +120,7 @@ site/src/rules has no vars or views. A maze is made in this order:
 |-|-|
 | spine.stet | Finds a line of two-by-two blocks from door to door. |
 | filling.stet | Bulges a path out from that line into all the paint, adding links where it must. |
-| threading.stet | Tries several spines, and keeps a thin path that strays least. |
+| threading.stet | Tries several spines, and keeps a thin path that strays least, or else lays one out by rule. |
 | stirring.stet | Cuts and splices the path inside the picture, so that it winds irregularly. |
 | dead_ends.stet | Digs out the rest. |
 | maze.stet, puzzle.stet | Check the result, and hold the claims. |
