@@ -9,34 +9,17 @@ written in Stet. Stet's pages are experimental, and this one has only been tried
   maze is 40 cells across, or 80 with *Fine*. Press `?` for the keys.
 - **Solve.** Trace it with a mouse, a finger or the arrow keys, or copy a link that opens it unsolved.
 - **Print.** The maze and its answer come out on separate sheets.
+- **Shelf.** *Keep*, on Draw, puts a maze here under a number. Open it, solve it, or tick several and
+  print them as a booklet. Below are the last five pictures that were replaced on the board.
 
-The design is kept in the browser. The heading, and the trail in each maze, are kept for as long as
-their tab is open, even through a reload. Undo's history isn't.
+The design, the shelf and the earlier pictures are kept in the browser, and are the same in every
+tab. The heading on Print, and the trail in each maze, are kept for as long as their tab is open,
+even through a reload. Undo's history and the ticks aren't.
 
     stet run --watch     # serves it at http://127.0.0.1:8080
     stet test --scripts  # needs Node 22.15 or later, and Chromium
     stet prove
     stet release         # writes the site to site/dist
-
-## Questions for the owner
-
-Changing the generator, for any of these, would give saved designs and links other mazes.
-
-1. **Is the picture hidden well enough?** Bold shapes are hard to make out, though their outline is
-   80 to 90% wall, where the rest of the maze is just under half. But at *Roomy*, a stroke that's
-   one square wide, as in a letter, shows as long straight corridors. Brushing just the picture also
-   gives it a texture of its own. The page could suggest *Fine* for thin strokes, or open the
-   outline more (`opening_chance` in texture.stet), which makes each wrong turn shorter.
-2. **Is *Harder* harder?** The route fills the shape, so inside it the brush adds corners, but no
-   choices. Along the outline of a ready-made picture, it turns about 22 wrong turns of 50 cells
-   each into 53 of 20. It could make fewer and deeper ones instead.
-3. **May one piece have a link?** The brief speaks of links between separate pieces. At *Roomy*,
-   about 1 thin scribble in 5 gets a link of a few cells, shown on the board, though it's all one
-   piece. Some shapes can't be filled without one, so the alternative is to leave some paint out.
-4. **Should the check limit a link's length?** It only limits the width, so the proofs would allow a
-   thin link that wandered over the whole board. With a limit, some designs might get no maze.
-5. **Should earlier pictures be kept?** There's one design. After Clear or a ready-made picture,
-   only Undo brings hers back, and not once the page is reloaded or another tab has changed it.
 
 ## The rules
 
@@ -45,6 +28,13 @@ Changing the generator, for any of these, would give saved designs and links oth
 3. The route fills the painted shape, and leaves it only along the links and approaches that the
    board shows.
 4. Links and approaches are thin.
+
+Every maze that's shown or printed keeps those four. These must always hold too:
+
+- A number always means the same maze, wall for wall: the one in the preview when she kept it. Its
+  answer is that maze's route, and only Remove takes it off the shelf.
+- No sheet has both a maze to solve and an answer.
+- Saved designs and shared links keep their mazes. They hold no walls, so the generator mustn't change.
 
 **Checked on every maze.** The code that builds a maze isn't proved. It proposes one, and a small
 check tests it before anything is drawn. The check is that the passages form a tree, and that the
@@ -98,13 +88,41 @@ It's also proved that:
 - The tools, undo, tracing, zooming, saving and shared links. test/mouse.mjs tries drags whose
   release is lost, and test/clipboard.mjs a browser that won't copy.
 
+## The shelf
+
+- **Keep** shelves a copy of the design, with the present heading, and says its number. Numbers count
+  up from 1 and are never used again. It refuses, and says why, if the design has no maze, if that
+  very design is there already, if the shelf holds 40, or if the browser won't store it. Nothing is
+  dropped to make room.
+- **Open** copies a design to the board, as one step for Undo. **Solve** has its own trail, and
+  leaves the board alone. **Remove** asks first. A kept maze's heading can be edited.
+- **Earlier pictures** are the last five designs that Clear, a ready-made picture or Open replaced,
+  newest first. One that's blank, on the shelf, or a ready-made picture with its paint and brushing
+  unchanged isn't added. One that's already listed moves to the front.
+- No tab undoes what another has kept. An entry that can't be read is reported, isn't written over,
+  and leaves the others usable.
+- **The booklet** has the ticked mazes by number, one to a sheet, and then their answers, four to a
+  sheet. A maze that fails its check is left out with its answer, and the screen says which.
+- **The browser's Print** gives the booklet on Shelf, if anything is ticked, and a kept maze's sheet
+  alone while it's being solved. Otherwise it gives the board's sheets.
+- Someone who follows a link sees no shelf.
+
 ## Choices that the brief left open
 
+The owner has settled the first four.
+
+- **The disguise stays as it is.** Bold shapes are hard to make out, though their outline is 80 to
+  90% wall, where the rest of the maze is just under half. At *Roomy*, a stroke that's one square
+  wide shows as long straight corridors, and brushing just the picture gives it its own texture.
+- ***Harder* stays as it is.** Inside the shape it adds corners, but no choices. Along the outline of
+  a ready-made picture, it turns about 22 wrong turns of 50 cells each into 53 of 20.
+- **One piece may have a link.** Some shapes can't be filled without one. At *Roomy*, about 1 thin
+  scribble in 5 gets a link of a few cells, which the board shows.
+- **A link's length has no limit.** The check only limits its width.
 - The outer ring of the board is a frame for the doors, and takes no paint. That leaves the route a
   way round any picture.
-- A link is one cell wide, or two where the route has to go out and back. A thin, branching shape
-  can need a short link even though it's all one piece. To change a link, shuffle, move a door, or
-  paint a bridge of your own.
+- A link is one cell wide, or two where the route has to go out and back. To change a link, shuffle,
+  move a door, or paint a bridge of your own.
 - Undo in the middle of a stroke takes that stroke back. Any other change in that tab, the help or
   another screen ends it, and keeps what was drawn.
 - A shared link holds the design and not the walls, so a change to the generator would hide the same
