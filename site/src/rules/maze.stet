@@ -43,6 +43,9 @@ pub fn Maze.entrance(self) -> Int { @route[0] }
 
 pub fn Maze.exit(self) -> Int { @route[@route.size - 1] }
 
+// The entrance is its own parent.
+pub fn Maze.parent(self, cell: Int) -> Int { @tree.parents[cell] }
+
 pub fn Maze.is_on_route(self, cell: Int) -> Bool {
   require @grid.has(cell)
   claim result == @route.has(cell)
@@ -120,4 +123,20 @@ pub proof fn has_exactly_one_route(maze: Maze, cells: [Int]) {
     only_descends(maze, maze.route, maze.exit(), maze.route.size - 1)
     prove every i in 0..cells.size { cells[i] == maze.route[i] } by { joins_route(maze, cells, i) }
   }
+}
+
+// Two mazes with the same parents and the same exit have the same passages, and the same route.
+pub proof fn parents_decide_a_maze(one: Maze, other: Maze) {
+  require one.grid == other.grid and one.exit() == other.exit()
+  require every cell in 0..one.grid.size() { one.parent(cell) == other.parent(cell) }
+  claim every a: Int {
+    every b: Int { one.is_open(a, b) == other.is_open(a, b) }
+  }
+
+  claim one.route == other.route
+
+  prove one.entrance() == other.entrance()
+
+  route_is_a_way(one)
+  has_exactly_one_route(other, one.route)
 }
