@@ -54,6 +54,11 @@ main :global([role="tabpanel"]) {
     flex: 1 1 100%;
     order: 1;
   }
+
+  .masthead :global([role="tab"]) {
+    min-width: 0;
+    padding-inline: 0;
+  }
 }
 
 @media print {

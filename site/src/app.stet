@@ -9,6 +9,7 @@ import ./keys
 import ./printing { PrintScreen, Printout }
 import ./rules/code
 import ./sharing { CopyLink }
+import ./shelf_screen { ShelfScreen }
 import ./solve { SolveScreen }
 import ./studio
 
@@ -21,6 +22,7 @@ table Screen | label: Str {
   draw       | "Draw"
   solve      | "Solve"
   print      | "Print"
+  shelf      | "Shelf"
 }
 
 var screen = Screen.draw
@@ -66,7 +68,11 @@ view MakerPage() {
   </header>
   <main>
     <tabs.Panel id="screens">
-      if @screen == :draw { <DrawScreen/> } else { <MazeScreen/> }
+      match @screen {
+        :draw => <DrawScreen/>
+        :solve | :print => <MazeScreen/>
+        :shelf => <ShelfScreen/>
+      }
     </tabs.Panel>
   </main>
   <MakerPrintout/>

@@ -9,9 +9,9 @@ with test_tabs
 test "every screen fits a phone" {
   tab = open_tab("/")
   tab.resize(360, 740)
-  for screen in ["Draw", "Solve", "Print"] {
+  for screen in ["Draw", "Solve", "Print", "Shelf"] {
     tab.click(screen)
-    expect not tab.overflows_horizontally(css("html"))
+    expect not tab.overflows_horizontally(css("html, [role=tablist], .panel"))
   }
 }
 

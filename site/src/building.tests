@@ -1,5 +1,5 @@
 import test_tabs { css, open_tab, role }
-import ./hands { painted }
+import ./hands { painted, press_keep, shelved }
 import ./rules/code
 import ./rules/pictures { Picture }
 
@@ -60,4 +60,11 @@ test "it's still there after a reload, and can then be cleared, shuffled or repl
 test "a link whose maze fails shows none" {
   tab = open_tab("/?maze={code.encode(Picture.rocket.design())}")
   expect tab.has_text(role(:alert), "This link has no maze in it.") and tab.count(css(".maze")) == 0
+}
+
+test "a design whose maze fails can't be kept" {
+  tab = open_tab("/")
+  tab.click(each("Fish", "Rocket"))
+  expect press_keep(tab) == "There’s no maze to keep, because this one didn’t come out right."
+  expect shelved(tab) == []
 }

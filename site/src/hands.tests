@@ -1,5 +1,5 @@
 // The things that a person does on the drawing board.
-import test_tabs { BrowserTab, css, open_blank_tab, open_tab }
+import test_tabs { BrowserTab, css, open_blank_tab, open_tab, wait }
 import ./reading { Spot, cells_drawn }
 import ./rules/code
 import ./rules/design { Design }
@@ -30,3 +30,26 @@ pub fn stroke(tab: BrowserTab, squares: [Spot]) {
 }
 
 pub fn painted(tab: BrowserTab) -> List<Spot> { cells_drawn(tab, "#board .paint") }
+
+// Presses Keep, and returns what the page says to that, once it has been put away.
+pub fn press_keep(tab: BrowserTab) -> Text {
+  tab.click("Keep")
+  wait(1s)
+  said = tab.texts(css(".toast")).join("")
+  tab.click("Dismiss")
+  said.replace("×", "").trim()
+}
+
+pub fn keep_pictures(tab: BrowserTab, pictures: [Str]) {
+  tab.click("Draw")
+  for picture in pictures {
+    tab.click(picture)
+    expect press_keep(tab).starts_with("Kept")
+  }
+}
+
+// Goes to the shelf, and reads the name of each maze on it.
+pub fn shelved(tab: BrowserTab) -> List<Text> {
+  tab.click("Shelf")
+  tab.texts(css("#shelf h3"))
+}

@@ -70,6 +70,7 @@ pub view Help() {
           "Brush Harder over any part. The corridors there twist more, and outside the shape there are more wrong turns."
         </li>
         <li>"Print it, or solve it on the screen."</li>
+        <li>"Keep it on the shelf, where you can print several as a booklet."</li>
       </ol>
       <h3>"Keys for drawing"</h3>
       <p>

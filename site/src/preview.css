@@ -1,3 +1,11 @@
+header { container-type: inline-size; }
+
+/* This keeps the header to one row, level with the board's. */
+@container (width < 26rem) {
+  header :global(button) { padding-inline: 0.5rem; }
+  header :global(svg) { display: none; }
+}
+
 .blank {
   display: grid;
   place-content: center;

@@ -1,5 +1,6 @@
 // The maze beside the board, with as much of its answer as the person wants to see.
 import icons { Icon }
+import ./keep_button { KeepButton }
 import ./maze_art { MazeArt }
 import ./rules/design { Detail }
 import ./rules/maze { Maze }
@@ -48,6 +49,7 @@ pub view Preview() {
         <Icon name={icons.shuffle}/>
         "Shuffle"
       </button>
+      <KeepButton/>
     </header>
     <Outcome/>
   </section>

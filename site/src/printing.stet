@@ -13,12 +13,13 @@ pub table Pages | label: Str                | has_maze: Bool | has_answer: Bool 
 }
 
 pub var pages = Pages.both
-live typed_heading = storage.slot("heading", "", area: :session)
+live saved_heading = storage.slot("heading", "", area: :session)
 
-pub live heading = if @typed_heading.value.is_blank() {
-  usual_heading
-} else {
-  @typed_heading.value.trim()
+pub live typed_heading = @saved_heading.value
+pub live heading = title_for(@typed_heading)
+
+pub fn title_for(typed: Str) -> Text {
+  if typed.is_blank() { usual_heading } else { typed.trim() }
 }
 
 pub view PrintScreen(puzzle: Puzzle) {
@@ -30,8 +31,8 @@ pub view PrintScreen(puzzle: Puzzle) {
         <input
           maxlength="60"
           placeholder={usual_heading}
-          value={@typed_heading.value}
-          on.input={@typed_heading.set(value)}
+          value={@typed_heading}
+          on.input={@saved_heading.set(value)}
         />
         <small>"Don’t give the picture away!"</small>
       </label>

@@ -1,0 +1,100 @@
+import test_tabs { css, open_tab, wait }
+import ./hands { keep_pictures, painted, press_keep, shelved }
+import ./reading { cells_drawn }
+import ./rules/code
+import ./rules/pictures { Picture }
+
+with test_tabs
+
+test "Keep counts up from 1, and refuses a design that's there already or has no maze" {
+  tab = open_tab("/")
+  expect shelved(tab) == [] and tab.has_text(css("#shelf"), "On Draw, press Keep")
+  tab.click("Draw")
+  cat = painted(tab)
+  expect press_keep(tab) == "Kept on the shelf as Maze 1."
+  expect press_keep(tab) == "This one is already on the shelf, as Maze 1."
+  tab.click("Shuffle")
+  expect press_keep(tab) == "Kept on the shelf as Maze 2."
+  tab.click("Fine")
+  expect press_keep(tab) == "Kept on the shelf as Maze 3."
+  tab.click("Clear")
+  expect press_keep(tab) == "There’s no maze to keep, because nothing is painted."
+  tab.reload()
+  expect shelved(tab) == ["Maze 1", "Maze 2", "Maze 3"]
+  expect tab.texts(css("#shelf .badge")) == ["Roomy", "Roomy", "Fine"]
+  expect cells_drawn(tab, "#maze-3 .paint") == cat
+}
+
+test "Keep is refused if the browser won't store it, and no number is used up" {
+  tab = open_tab("/")
+  keep_pictures(tab, ["Cat"])
+  tab.click("Fish")
+  tab.set_storage_full(true)
+  expect press_keep(tab) == "It wasn’t kept, because this browser wouldn’t store it."
+  expect shelved(tab) == ["Maze 1"]
+  tab.set_storage_full(false)
+  tab.click("Draw")
+  expect press_keep(tab) == "Kept on the shelf as Maze 2."
+}
+
+test "two tabs show the same shelf, without a reload" {
+  (first, second) = (open_tab("/"), open_tab("/"))
+  cat = painted(first)
+  expect press_keep(first) == "Kept on the shelf as Maze 1."
+  first.click("Shelf")
+  second.click("Fish")
+  fish = painted(second)
+  expect press_keep(second) == "Kept on the shelf as Maze 2."
+  for tab in [first, second] {
+    expect shelved(tab) == ["Maze 1", "Maze 2"]
+    expect cells_drawn(tab, "#maze-1 .paint") == cat and cells_drawn(tab, "#maze-2 .paint") == fish
+  }
+}
+
+// What's saved when that picture is the first to be kept.
+fn saved_as_first(picture: Str) -> Text? {
+  tab = open_tab("/", browser: "elsewhere")
+  keep_pictures(tab, [picture])
+  tab.stored(:unsent, "shelf/1")
+}
+
+test "a tab that slept through another's Keep doesn't undo it" {
+  fish = saved_as_first("Fish")
+  tab = open_tab("/")
+  tab.store(:unsent, "shelf/1", fish, is_heard: false)
+  expect press_keep(tab) == "Kept on the shelf as Maze 2."
+  expect tab.stored(:unsent, "shelf/1") == fish
+}
+
+test "if another tab takes the same number at the same moment, this one takes the next" {
+  fish = saved_as_first("Fish")
+  tab = open_tab("/")
+  cat = painted(tab)
+  tab.click("Keep")
+  tab.store(:unsent, "shelf/1", fish)
+  wait(1s)
+  expect tab.count(css(".toast")) == 1 and tab.has_text(css(".toast"), "as Maze 2.")
+  expect shelved(tab) == ["Maze 1", "Maze 2"] and cells_drawn(tab, "#maze-2 .paint") == cat
+  expect tab.stored(:unsent, "shelf/1") == fish
+}
+
+test "an entry that can't be read is reported and left alone, and the others work" {
+  unreadable = each("", "\{", `{"design":"AgMDARAAAAA","plan":{"turns":"","exit":0},"heading":""}`)
+  tab = open_tab("/")
+  tab.store(:unsent, "shelf/1", saved_as_first("Fish"))
+  tab.store(:unsent, "shelf/2", unreadable)
+  tab.reload()
+  expect press_keep(tab) == "Kept on the shelf as Maze 3."
+  expect shelved(tab) == ["Maze 1", "Maze 3"]
+  expect tab.has_text(css("#maze-2 [role=alert]"), "Maze 2 can’t be read.")
+  expect tab.stored(:unsent, "shelf/2") == unreadable
+}
+
+test "someone who follows a link sees no shelf, even in her browser" {
+  tab = open_tab("/")
+  keep_pictures(tab, ["Cat"])
+  expect tab.screen().contains("Shelf") and tab.screen().contains("Keep")
+  tab.visit("/?maze={code.encode(Picture.cat.design())}")
+  expect tab.is_visible(css("#game"))
+  expect not tab.screen().contains("Shelf") and not tab.screen().contains("Keep")
+}

@@ -1,0 +1,58 @@
+// The mazes that she has kept, and the number that the next one gets.
+import json { Json }
+import ./code
+import ./design { Design }
+import ./numbered { Numbered }
+import ./plan { Plan }
+
+pub const capacity = 40
+
+// This is saved in place of a maze that's removed, so that its number stays used.
+pub const removed = "removed"
+
+// `heading` is as it was typed, so it may be blank.
+pub data Kept { design: Design, plan: Plan, heading: Text }
+
+// `kept` is none if it can't be read. It still has its place, since a later page may read it.
+pub data Entry { key number: Int, kept: Kept? }
+
+data Saved { design: Text, plan: Plan, heading: Text }
+Saved is Json { is_saved = true }
+
+pub fn Kept.write(self) -> Text {
+  json.encode(Saved { design: code.encode(@design), plan: @plan, heading: @heading })
+}
+
+pub fn Kept.read(text: Str) -> Kept? {
+  saved = try json.try_decode<Saved>(text)
+  Kept { design: try code.decode(saved.design), plan: saved.plan, heading: saved.heading }
+}
+
+pub type Shelf { pub readonly entries: List<Entry>, last_number: Int }
+
+pub fn Shelf.read(stored: [Numbered]) -> Shelf {
+  Shelf {
+    entries: stored
+      .filter(item => item.text != removed)
+      .map(item => Entry { number: item.number, kept: Kept.read(item.text) })
+      .sorted_by(entry => entry.number),
+    last_number: numbered.highest(stored),
+  }
+}
+
+pub fn Shelf.get(self, number: Int) -> Kept? {
+  (try @entries.first_where(entry => entry.number == number)).kept
+}
+
+pub fn Shelf.number_of(self, design: Design) -> Int? {
+  @entries.first_where(entry => entry.kept?.design == design)?.number
+}
+
+pub type Refusal = blank | no_maze | already_there(Int) | full | not_stored
+
+// The number that this design would be kept under.
+pub fn Shelf.number_for(self, design: Design) -> Int {
+  if @number_of(design) is some(number) { fail Refusal.already_there(number) }
+  if @entries.size >= capacity { fail Refusal.full }
+  @last_number + 1
+}

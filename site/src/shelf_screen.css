@@ -1,0 +1,69 @@
+.shelf-room {
+  max-width: 70.5rem;
+  margin: 1.5rem auto 0;
+}
+
+section:focus { outline: none; }
+
+header {
+  display: flex;
+  flex-wrap: wrap;
+  align-items: baseline;
+  gap: 0.5rem 1rem;
+  margin-bottom: 1rem;
+}
+
+h2 { font-size: 1.6rem; }
+
+ul {
+  display: grid;
+  gap: 0.75rem;
+  margin: 0;
+  padding: 0;
+  list-style: none;
+}
+
+.mazes { grid-template-columns: repeat(auto-fill, minmax(min(21rem, 100%), 1fr)); }
+
+.card {
+  display: grid;
+  grid-template-columns: 5rem minmax(0, 1fr);
+  align-items: center;
+  gap: 0.5rem 0.75rem;
+  margin: 0;
+  padding: 0.75rem;
+}
+
+.card .thumbnail { grid-row: span 2; }
+.damaged { grid-column: 1 / -1; }
+
+.title {
+  display: flex;
+  align-items: center;
+  justify-content: space-between;
+  gap: 0.5rem;
+}
+
+.title h3 {
+  margin: 0;
+  font: 700 1.1rem var(--font-heading);
+}
+
+.thumbnail {
+  display: block;
+  width: 100%;
+  border-radius: 8px;
+  background: var(--paper);
+  box-shadow: 0 0 0 1px rgb(70 45 10 / 0.15);
+}
+
+.paint { fill: var(--crayon); }
+
+.hard {
+  fill: var(--hard);
+  opacity: 0.3;
+}
+
+@media (width < 56rem) {
+  .shelf-room { margin-top: 0.5rem; }
+}
