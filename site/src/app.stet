@@ -1,5 +1,6 @@
 import icons { Icon }
 import site
+import widgets/dialog
 import widgets/tabs
 import widgets/toasts
 import widgets/tooltips
@@ -39,6 +40,7 @@ view Page() {
   >
     if sharing.is_guest { <GuestPage/> } else { <MakerPage/> }
     <keys.Help/>
+    <dialog.ConfirmDialog/>
     <toasts.ToastList/>
     <tooltips.Tooltips/>
   </div>

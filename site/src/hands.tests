@@ -53,3 +53,7 @@ pub fn shelved(tab: BrowserTab) -> List<Text> {
   tab.click("Shelf")
   tab.texts(css("#shelf h3"))
 }
+
+pub fn remove_maze(tab: BrowserTab, number: Int) {
+  for step in ["Shelf", "Remove Maze {number}", "Remove"] { tab.click(step) }
+}

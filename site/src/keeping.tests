@@ -1,5 +1,5 @@
-import test_tabs { css, open_tab, wait }
-import ./hands { keep_pictures, painted, press_keep, shelved }
+import test_tabs { css, open_tab, role, wait }
+import ./hands { keep_pictures, painted, press_keep, remove_maze, shelved }
 import ./reading { cells_drawn }
 import ./rules/code
 import ./rules/pictures { Picture }
@@ -97,4 +97,77 @@ test "someone who follows a link sees no shelf, even in her browser" {
   tab.visit("/?maze={code.encode(Picture.cat.design())}")
   expect tab.is_visible(css("#game"))
   expect not tab.screen().contains("Shelf") and not tab.screen().contains("Keep")
+}
+
+test "Remove asks first, and a removed maze's number isn't used again" {
+  tab = open_tab("/")
+  keep_pictures(tab, ["Cat", "Fish", "Rocket"])
+  for step in ["Shelf", "Remove Maze 3"] { tab.click(step) }
+  expect tab.has_text(role(:dialog), "Remove Maze 3?")
+  tab.click("Cancel")
+  expect shelved(tab) == ["Maze 1", "Maze 2", "Maze 3"]
+  remove_maze(tab, 3)
+  expect shelved(tab) == ["Maze 1", "Maze 2"]
+  tab.reload()
+  keep_pictures(tab, ["Rocket"])
+  expect shelved(tab) == ["Maze 1", "Maze 2", "Maze 4"]
+}
+
+test "a maze can be removed when the browser's storage is full" {
+  tab = open_tab("/")
+  keep_pictures(tab, ["Cat", "Fish"])
+  tab.set_storage_full(true)
+  remove_maze(tab, 2)
+  expect shelved(tab) == ["Maze 1"]
+  tab.set_storage_full(false)
+  keep_pictures(tab, ["Fish"])
+  expect shelved(tab) == ["Maze 1", "Maze 3"]
+}
+
+test "an entry that can't be read can be removed, and its number stays used" {
+  tab = open_tab("/")
+  tab.store(:unsent, "shelf/1", "nonsense")
+  remove_maze(tab, 1)
+  expect tab.has_text(css("#shelf"), "Your shelf is empty.")
+  keep_pictures(tab, ["Cat"])
+  expect shelved(tab) == ["Maze 2"]
+}
+
+test "a maze is kept with the present heading, and then has its own" {
+  (tab, other) = (open_tab("/"), open_tab("/"))
+  field = "Heading Don’t give the picture away!"
+  tab.click("Print")
+  tab.type(field, "For Mia")
+  keep_pictures(tab, ["Cat", "Fish"])
+  tab.click("Shelf")
+  tab.type("Heading of Maze 2", "For Saturday ")
+  tab.click("Print")
+  expect tab.value(field) == "For Mia"
+  tab.type(field, "For Tom")
+  tab.reload()
+  for each_tab in [tab, other] {
+    each_tab.click("Shelf")
+    expect each_tab.value("Heading of Maze 1") == "For Mia"
+    expect each_tab.value("Heading of Maze 2") == "For Saturday "
+  }
+}
+
+test "a heading that can't be stored says so, and the field shows what is stored" {
+  tab = open_tab("/")
+  keep_pictures(tab, ["Cat"])
+  tab.click("Shelf")
+  tab.set_storage_full(true)
+  tab.type("Heading of Maze 1", "For Mia")
+  expect tab.texts(css("#maze-1 [role=alert]")) == ["This browser wouldn’t store the new heading."]
+  expect tab.value("Heading of Maze 1") == ""
+}
+
+test "typing a heading doesn't write over what another tab has just saved there" {
+  newer = each(none, some(`{"version":2}`))
+  tab = open_tab("/")
+  keep_pictures(tab, ["Cat"])
+  tab.click("Shelf")
+  tab.store(:unsent, "shelf/1", newer, is_heard: false)
+  tab.type("Heading of Maze 1", "F")
+  expect tab.stored(:unsent, "shelf/1") == newer and shelved(tab) == []
 }

@@ -28,12 +28,7 @@ pub view PrintScreen(puzzle: Puzzle) {
       <h2>"Put it on paper"</h2>
       <label>
         "Heading"
-        <input
-          maxlength="60"
-          placeholder={usual_heading}
-          value={@typed_heading}
-          on.input={@saved_heading.set(value)}
-        />
+        <HeadingField typed={@typed_heading} on.retype={@saved_heading.set(value)}/>
         <small>"Don’t give the picture away!"</small>
       </label>
       <fieldset>
@@ -57,6 +52,10 @@ pub view PrintScreen(puzzle: Puzzle) {
     </form>
     <div class="proofs"><Sheets puzzle={puzzle} title={@heading} shown={@pages}/></div>
   </div>
+}
+
+pub view HeadingField(typed: Str, on.retype: Text, ...input) {
+  <input maxlength="60" placeholder={usual_heading} value={typed} on.input={on.retype(value)} .../>
 }
 
 // This is all that shows on paper, so the browser's own Print works from any screen.

@@ -35,7 +35,16 @@ ul {
 }
 
 .card .thumbnail { grid-row: span 2; }
-.damaged { grid-column: 1 / -1; }
+.trouble, .deeds { grid-column: 1 / -1; }
+.trouble { color: var(--primary-text); }
+
+.deeds {
+  display: flex;
+  flex-wrap: wrap;
+  gap: 0.375rem;
+}
+
+.deeds .ghost { margin-inline-start: auto; }
 
 .title {
   display: flex;

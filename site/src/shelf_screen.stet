@@ -1,6 +1,9 @@
 // The screen that lists the kept mazes.
+import icons { Icon }
+import widgets/dialog
+import widgets/toasts
 import ./keeping
-import ./printing
+import ./printing { HeadingField }
 import ./rules/design { Design, board }
 import ./rules/paths
 import ./rules/shelf { Entry, capacity }
@@ -24,6 +27,8 @@ pub view ShelfScreen() {
 }
 
 view Card(entry: Entry) {
+  var is_heading_refused = false
+
   <li class="card" id="maze-{entry.number}">
     if entry.kept is some(kept) {
       <Thumbnail design={kept.design}/>
@@ -31,13 +36,44 @@ view Card(entry: Entry) {
         <h3>"Maze {entry.number}"</h3>
         <span class="badge">{kept.design.detail.label}</span>
       </div>
-      <p class="heading">{printing.title_for(kept.heading)}</p>
+      <HeadingField
+        aria-label="Heading of Maze {entry.number}"
+        typed={kept.heading}
+        on.retype={@is_heading_refused = not keeping.set_heading(entry.number, value)}
+      />
+      if @is_heading_refused {
+        <p class="trouble" role="alert">"This browser wouldn’t store the new heading."</p>
+      }
     } else {
-      <p class="damaged" role="alert">
+      <p class="trouble" role="alert">
         "Maze {entry.number} can’t be read. It has been left as it is."
       </p>
     }
+    <div class="deeds">
+      <button
+        class="ghost"
+        aria-label="Remove Maze {entry.number}"
+        on.click={ask_to_remove(entry.number)}
+      >
+        <Icon name={icons.trash_2}/>
+        "Remove"
+      </button>
+    </div>
   </li>
+}
+
+action ask_to_remove(number: Int) {
+  skip if running
+
+  is_sure = await dialog.confirm(
+    "Remove Maze {number}?",
+    detail: "Its answer goes too, and this can’t be undone.",
+    accept: "Remove",
+    is_destructive: true,
+  )
+  if is_sure and not keeping.remove(number) {
+    toasts.show("This browser wouldn’t let Maze {number} be removed.", kind: :warning)
+  }
 }
 
 // It shows the picture and not the maze, which couldn't be made out at this size.

@@ -7,9 +7,6 @@ import ./plan { Plan }
 
 pub const capacity = 40
 
-// This is saved in place of a maze that's removed, so that its number stays used.
-pub const removed = "removed"
-
 // `heading` is as it was typed, so it may be blank.
 pub data Kept { design: Design, plan: Plan, heading: Text }
 
@@ -30,13 +27,12 @@ pub fn Kept.read(text: Str) -> Kept? {
 
 pub type Shelf { pub readonly entries: List<Entry>, last_number: Int }
 
-pub fn Shelf.read(stored: [Numbered]) -> Shelf {
+// `used` has the numbers of the mazes that have been removed.
+pub fn Shelf.read(stored: [Numbered], used: [Numbered]) -> Shelf {
+  entries = stored.map(item => Entry { number: item.number, kept: Kept.read(item.text) })
   Shelf {
-    entries: stored
-      .filter(item => item.text != removed)
-      .map(item => Entry { number: item.number, kept: Kept.read(item.text) })
-      .sorted_by(entry => entry.number),
-    last_number: numbered.highest(stored),
+    entries: entries.sorted_by(entry => entry.number),
+    last_number: max(numbered.highest(stored), numbered.highest(used)),
   }
 }
 
