@@ -6,9 +6,11 @@ import widgets/toasts
 import widgets/tooltips
 import ./building { Builder, RealBuilder }
 import ./draw { DrawScreen }
+import ./kept_game { KeptGame, KeptPrintout }
 import ./keys
 import ./printing { PrintScreen, Printout }
 import ./rules/code
+import ./rules/design { Design }
 import ./sharing { CopyLink }
 import ./shelf_screen { ShelfScreen }
 import ./solve { SolveScreen }
@@ -30,7 +32,14 @@ var screen = Screen.draw
 
 fn show(chosen: Screen) {
   studio.finish_stroke()
+  kept_game.stop()
   @screen = chosen
+}
+
+fn open_on_board(design: Design) {
+  studio.open(design)
+  show(:draw)
+  Window.focus("board")
 }
 
 view Page() {
@@ -55,7 +64,11 @@ view MakerPage() {
       items={Screen.all}
       selected={@screen}
       on.select={show(value)}
-      on.pointerup={await focus_maze()}
+      on.pointerup={
+        // The tab that's already selected sends no `select`, but should lead back to the shelf.
+        kept_game.stop()
+        await focus_maze()
+      }
     >
       view label(item) { {item.label} }
     </tabs.Tabs>
@@ -73,7 +86,8 @@ view MakerPage() {
       match @screen {
         :draw => <DrawScreen/>
         :solve | :print => <MazeScreen/>
-        :shelf => <ShelfScreen/>
+        :shelf if kept_game.is_on => <KeptGame/>
+        :shelf => <ShelfScreen on.open={open_on_board(value)}/>
       }
     </tabs.Panel>
   </main>
@@ -81,7 +95,9 @@ view MakerPage() {
 }
 
 view MakerPrintout() {
-  if studio.puzzle is some(puzzle) {
+  if kept_game.is_on {
+    <KeptPrintout/>
+  } else if studio.puzzle is some(puzzle) {
     <Printout puzzle={puzzle} title={printing.heading} shown={printing.pages}/>
   }
 }
@@ -101,7 +117,7 @@ view GuestPage() {
   </header>
   if sharing.gift is some(puzzle) {
     <main on.mount={Window.focus("game")}>
-      <SolveScreen puzzle={puzzle}>
+      <SolveScreen puzzle={puzzle} owner="link">
         <button on.click={Window.print()}><Icon name={icons.printer}/>"Print this maze"</button>
       </SolveScreen>
     </main>
@@ -131,6 +147,7 @@ view MazeScreen() {
     some(puzzle) if @screen == :solve => <SolveScreen
       key={code.encode(puzzle.design)}
       puzzle={puzzle}
+      owner="own"
     >
       <CopyLink design={puzzle.design}/>
     </SolveScreen>

@@ -1,6 +1,6 @@
 // The things that a person does on the drawing board.
 import test_tabs { BrowserTab, css, open_blank_tab, open_tab, wait }
-import ./reading { Spot, cells_drawn }
+import ./reading { DrawnMaze, Spot, cells_drawn, maze_drawn }
 import ./rules/code
 import ./rules/design { Design }
 
@@ -56,4 +56,18 @@ pub fn shelved(tab: BrowserTab) -> List<Text> {
 
 pub fn remove_maze(tab: BrowserTab, number: Int) {
   for step in ["Shelf", "Remove Maze {number}", "Remove"] { tab.click(step) }
+}
+
+// The walls of a kept maze, as Solve shows them.
+pub fn walls_of(tab: BrowserTab, number: Int) -> DrawnMaze {
+  for step in ["Shelf", "Solve Maze {number}"] { tab.click(step) }
+  walls = maze_drawn(tab, "#game")
+  tab.click("Back to the shelf")
+  walls
+}
+
+// Gives a kept maze an exit that isn't at its door, so that it can be read but fails its check.
+pub fn spoil(tab: BrowserTab, number: Int) {
+  saved = tab.stored(:unsent, "shelf/{number}") else panic("it isn't kept")
+  tab.store(:unsent, "shelf/{number}", saved.replace(`"exit":`, `"exit":0,"was":`))
 }

@@ -1,6 +1,6 @@
 import test_tabs { css, open_tab, role, wait }
-import ./hands { keep_pictures, painted, press_keep, remove_maze, shelved }
-import ./reading { cells_drawn }
+import ./hands { keep_pictures, painted, press_keep, remove_maze, shelved, walls_of }
+import ./reading { cells_drawn, maze_drawn }
 import ./rules/code
 import ./rules/pictures { Picture }
 
@@ -10,12 +10,14 @@ test "Keep counts up from 1, and refuses a design that's there already or has no
   tab = open_tab("/")
   expect shelved(tab) == [] and tab.has_text(css("#shelf"), "On Draw, press Keep")
   tab.click("Draw")
-  cat = painted(tab)
+  (cat, first) = (painted(tab), maze_drawn(tab, "#preview"))
   expect press_keep(tab) == "Kept on the shelf as Maze 1."
   expect press_keep(tab) == "This one is already on the shelf, as Maze 1."
   tab.click("Shuffle")
+  second = maze_drawn(tab, "#preview")
   expect press_keep(tab) == "Kept on the shelf as Maze 2."
   tab.click("Fine")
+  third = maze_drawn(tab, "#preview")
   expect press_keep(tab) == "Kept on the shelf as Maze 3."
   tab.click("Clear")
   expect press_keep(tab) == "There’s no maze to keep, because nothing is painted."
@@ -23,6 +25,7 @@ test "Keep counts up from 1, and refuses a design that's there already or has no
   expect shelved(tab) == ["Maze 1", "Maze 2", "Maze 3"]
   expect tab.texts(css("#shelf .badge")) == ["Roomy", "Roomy", "Fine"]
   expect cells_drawn(tab, "#maze-3 .paint") == cat
+  expect [walls_of(tab, 1), walls_of(tab, 2), walls_of(tab, 3)] == [first, second, third]
 }
 
 test "Keep is refused if the browser won't store it, and no number is used up" {

@@ -59,21 +59,12 @@ pub view HeadingField(typed: Str, on.retype: Text, ...input) {
 }
 
 // This is all that shows on paper, so the browser's own Print works from any screen.
-pub view Printout(puzzle: Puzzle, title: Str, shown: Pages) {
-  <div id="printout"><Sheets puzzle={puzzle} title={title} shown={shown}/></div>
+pub view Printout(puzzle: Puzzle, title: Str, shown: Pages, number: Int? = none) {
+  <div id="printout"><Sheets puzzle={puzzle} title={title} shown={shown} number={number}/></div>
 }
 
-view Sheets(puzzle: Puzzle, title: Str, shown: Pages) {
-  if shown.has_maze {
-    <article class="paper question">
-      <h3>{title}</h3>
-      <p>
-        "Go in at one arrow and find your way out at the other. Color in your path, and a picture appears."
-      </p>
-      <MazeArt puzzle={puzzle} trail={[]} role="img" aria-label="The maze"/>
-      <p class="guess">"I found" <span></span></p>
-    </article>
-  }
+view Sheets(puzzle: Puzzle, title: Str, shown: Pages, number: Int? = none) {
+  if shown.has_maze { <MazeSheet puzzle={puzzle} title={title} number={number}/> }
   if shown.has_answer {
     <article class="paper answer">
       <h3>"The answer"</h3>
@@ -81,4 +72,20 @@ view Sheets(puzzle: Puzzle, title: Str, shown: Pages) {
       <MazeArt puzzle={puzzle} trail={puzzle.maze.route} role="img" aria-label="The answer"/>
     </article>
   }
+}
+
+// A kept maze's number shares the last line, so that it takes no room from the maze.
+view MazeSheet(puzzle: Puzzle, title: Str, number: Int?) {
+  <article class="paper question">
+    <h3>{title}</h3>
+    <p>
+      "Go in at one arrow and find your way out at the other. Color in your path, and a picture appears."
+    </p>
+    <MazeArt puzzle={puzzle} trail={[]} role="img" aria-label="The maze"/>
+    <p class="guess">
+      "I found"
+      <span></span>
+      if number is some(kept_as) { <b class="mark">"Maze {kept_as}"</b> }
+    </p>
+  </article>
 }

@@ -3,12 +3,13 @@ import icons { Icon }
 import widgets/dialog
 import widgets/toasts
 import ./keeping
+import ./kept_game
 import ./printing { HeadingField }
 import ./rules/design { Design, board }
 import ./rules/paths
 import ./rules/shelf { Entry, capacity }
 
-pub view ShelfScreen() {
+pub view ShelfScreen(on.open: Design) {
   <div class="shelf-room">
     <section id="shelf" aria-label="Your shelf" tabindex="-1">
       <header>
@@ -19,14 +20,14 @@ pub view ShelfScreen() {
         <p class="empty">"Your shelf is empty. On Draw, press Keep to put a maze here."</p>
       } else {
         <ul class="mazes">
-          for entry in keeping.shelf.entries { <Card entry={entry}/> }
+          for entry in keeping.shelf.entries { <Card entry={entry} on.open={on.open(value)}/> }
         </ul>
       }
     </section>
   </div>
 }
 
-view Card(entry: Entry) {
+view Card(entry: Entry, on.open: Design) {
   var is_heading_refused = false
 
   <li class="card" id="maze-{entry.number}">
@@ -50,6 +51,20 @@ view Card(entry: Entry) {
       </p>
     }
     <div class="deeds">
+      if entry.kept is some(kept) {
+        <button aria-label="Open Maze {entry.number}" on.click={on.open(kept.design)}>
+          <Icon name={icons.paintbrush}/>
+          "Open"
+        </button>
+        <button
+          id="solve-{entry.number}"
+          aria-label="Solve Maze {entry.number}"
+          on.click={kept_game.start(entry.number)}
+        >
+          <Icon name={icons.route}/>
+          "Solve"
+        </button>
+      }
       <button
         class="ghost"
         aria-label="Remove Maze {entry.number}"

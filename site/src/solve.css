@@ -1,6 +1,6 @@
 .solving {
   display: grid;
-  grid-template-columns: minmax(0, clamp(20rem, 100dvh - 8.5rem, 60rem)) 19rem;
+  grid-template-columns: minmax(0, clamp(20rem, 100dvh - var(--chrome, 8.5rem), 60rem)) 19rem;
   justify-content: center;
   align-items: center;
   gap: 2.5rem;

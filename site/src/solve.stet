@@ -10,7 +10,6 @@ import ./pointers { is_hovering }
 import ./rules/code
 import ./rules/puzzle { Puzzle }
 import ./rules/tracing
-import ./sharing
 
 // A press this near the tip, as a share of the view's width, picks up the pencil. So does one on a
 // cell beside it. Any other pans.
@@ -30,11 +29,11 @@ fn centered_on(x: F64, y: F64, scale: F64) -> Zoom {
   Zoom(scale: scale, x: x.clamp(half, 1.0 - half), y: y.clamp(half, 1.0 - half))
 }
 
-pub view SolveScreen(puzzle: Puzzle, children: view()) {
+// Each `owner` has its own trail in a maze. So a link opens unsolved, even in the tab where its maker
+// has just solved it.
+pub view SolveScreen(puzzle: Puzzle, owner: Str, children: view()) {
   live maze = puzzle.maze
-
-  // A link opens unsolved, even in the tab where its maker has just solved it.
-  live name = "{if sharing.is_guest { "link" } else { "own" }} {code.encode(puzzle.design)}"
+  live name = "{owner} {code.encode(puzzle.design)}"
   live tip = if @tips.value.cells.get(@name) is some(cell) and @maze.grid.has(cell) {
     cell
   } else {

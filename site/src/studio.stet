@@ -84,6 +84,8 @@ pub fn open_picture(picture: Picture) {
   })
 }
 
+pub fn open(chosen: Design) { change(it => it = chosen) }
+
 pub fn set_detail(detail: Detail) { change(it => it.detail = detail) }
 
 // Any seed but the present one will do.

@@ -1,0 +1,63 @@
+import test_tabs { css, open_tab }
+import ./hands { keep_pictures, painted, remove_maze, spoil }
+import ./reading { cells_drawn, maze_drawn }
+
+with test_tabs
+
+test "a kept maze has its own trail, sheet and link, and leaves the board alone" {
+  tab = open_tab("/")
+  walls = maze_drawn(tab, "#preview")
+  keep_pictures(tab, ["Cat"])
+  tab.click("Fish")
+  fish = painted(tab)
+  for step in ["Shelf", "Solve Maze 1", "Hint", "Copy a link to this maze"] { tab.click(step) }
+  expect maze_drawn(tab, "#game") == walls and cells_drawn(tab, "#game .trail").size == 13
+
+  tab.set_printing(true)
+  expect tab.count(css("#printout .paper")) == 1 and tab.texts(css(".mark")) == ["Maze 1"]
+  expect maze_drawn(tab, "#printout") == walls and not tab.is_visible(css("#game"))
+  expect cells_drawn(tab, "#printout .trail") == [] and cells_drawn(tab, "#printout .picture") == []
+  tab.set_printing(false)
+
+  friend = open_tab("/?{tab.copied()?.cut('?').1 else ""}")
+  expect maze_drawn(friend, "#game") == walls and cells_drawn(friend, "#game .trail").size == 1
+  expect friend.count(css("[role=tab], #shelf")) == 0
+
+  tab.click("Draw")
+  expect painted(tab) == fish and tab.count(css("#printout .paper")) == 2
+  for step in ["Shelf", "Solve Maze 1"] { tab.click(step) }
+  expect cells_drawn(tab, "#game .trail").size == 13
+}
+
+test "its trail isn't the board's, even when the board has the same design" {
+  tab = open_tab("/")
+  keep_pictures(tab, ["Cat"])
+  for step in ["Solve", "Hint", "Hint", "Shelf", "Solve Maze 1", "Hint"] { tab.click(step) }
+  expect cells_drawn(tab, "#game .trail").size == 13
+  tab.click("Solve")
+  expect cells_drawn(tab, "#game .trail").size == 25
+}
+
+test "the Shelf tab leads back to the shelf" {
+  tab = open_tab("/")
+  keep_pictures(tab, ["Cat"])
+  for step in ["Shelf", "Solve Maze 1", "Shelf"] { tab.click(step) }
+  expect tab.is_visible("Your shelf")
+}
+
+test "if another tab removes the maze, the shelf is shown in its place" {
+  (tab, other) = (open_tab("/"), open_tab("/"))
+  keep_pictures(tab, ["Cat", "Fish"])
+  for step in ["Shelf", "Solve Maze 1"] { tab.click(step) }
+  remove_maze(other, 1)
+  expect tab.texts(css("#shelf h3")) == ["Maze 2"] and tab.count(css(".mark")) == 0
+}
+
+test "a kept maze that fails its check says so, and isn't shown or printed" {
+  tab = open_tab("/")
+  keep_pictures(tab, ["Cat"])
+  spoil(tab, 1)
+  for step in ["Shelf", "Solve Maze 1"] { tab.click(step) }
+  expect tab.has_text(css("main [role=alert]"), "Maze 1 fails its check")
+  expect tab.count(css(".maze")) == 0 and tab.is_focused("Back to the shelf")
+}
