@@ -1,5 +1,6 @@
 // The shelf as the browser has it saved, and the only code that changes it.
 import storage
+import ./rules/design { Design }
 import ./rules/numbered
 import ./rules/plan { Plan }
 import ./rules/puzzle { Puzzle }
@@ -25,6 +26,11 @@ pub live shelf = Shelf.read(@saved, @used)
 fn load() {
   @saved = stored.read_list(prefix)
   @used = stored.read_list(used_prefix)
+}
+
+pub fn has(design: Design) -> Bool {
+  load()
+  @shelf.number_of(design) is not none
 }
 
 // Saves the maze at once, and returns its number when no other tab can take that any more.

@@ -25,6 +25,18 @@ ul {
 
 .mazes { grid-template-columns: repeat(auto-fill, minmax(min(21rem, 100%), 1fr)); }
 
+#earlier { margin-top: 2rem; }
+#earlier h2 { font-size: 1.15rem; }
+#earlier .trouble { margin-top: 0.75rem; }
+
+.pictures { grid-template-columns: repeat(auto-fill, 5.75rem); }
+
+.pictures li {
+  display: grid;
+  gap: 0.375rem;
+  margin: 0;
+}
+
 .card {
   display: grid;
   grid-template-columns: 5rem minmax(0, 1fr);

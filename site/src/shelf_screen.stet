@@ -5,6 +5,7 @@ import widgets/toasts
 import ./keeping
 import ./kept_game
 import ./printing { HeadingField }
+import ./remembering
 import ./rules/design { Design, board }
 import ./rules/paths
 import ./rules/shelf { Entry, capacity }
@@ -24,7 +25,32 @@ pub view ShelfScreen(on.open: Design) {
         </ul>
       }
     </section>
+    <EarlierPictures on.open={on.open(value)}/>
   </div>
+}
+
+view EarlierPictures(on.open: Design) {
+  <section id="earlier" aria-label="Earlier pictures">
+    <header><h2>"Earlier pictures"</h2></header>
+    if remembering.pictures.is_empty() {
+      <p class="muted">"When you clear a picture of your own, or open another, it’s listed here."</p>
+    } else {
+      <ul class="pictures">
+        for i, listed in remembering.pictures {
+          <li>
+            <Thumbnail design={listed.design}/>
+            <button aria-label="Open earlier picture {i + 1}" on.click={on.open(listed.design)}>
+              "Open"
+            </button>
+          </li>
+        }
+      </ul>
+    }
+    if remembering.unreadable_count > 0 {
+      count = remembering.unreadable_count.with_noun("earlier picture", "earlier pictures")
+      <p class="trouble" role="alert">"{count} can’t be read, and won’t be written over."</p>
+    }
+  </section>
 }
 
 view Card(entry: Entry, on.open: Design) {

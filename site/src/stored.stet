@@ -1,4 +1,4 @@
-// Where the browser keeps the shelf.
+// Where the browser keeps the shelf and the earlier pictures.
 import page
 import ./rules/numbered { Numbered }
 

@@ -3,6 +3,7 @@ import json
 import storage
 import extra/undo
 import ./building
+import ./remembering
 import ./rules/code
 import ./rules/design { Design, Detail, Square, seed_count }
 import ./rules/pictures { Picture }
@@ -70,7 +71,7 @@ pub fn mark(from: Square, to: Square) {
 }
 
 pub fn clear() {
-  change(it => {
+  start_anew(it => {
     before = replace(edit it, Design())
     it.place_doors(before.entrance, before.exit)
     it.detail = before.detail
@@ -78,13 +79,13 @@ pub fn clear() {
 }
 
 pub fn open_picture(picture: Picture) {
-  change(it => {
+  start_anew(it => {
     before = replace(edit it, picture.design())
     it.detail = before.detail
   })
 }
 
-pub fn open(chosen: Design) { change(it => it = chosen) }
+pub fn open(chosen: Design) { start_anew(it => it = chosen) }
 
 pub fn set_detail(detail: Detail) { change(it => it.detail = detail) }
 
@@ -109,6 +110,14 @@ fn change(make_change: fn(edit Design)) {
   var changed = @design
   make_change(edit changed)
   record(changed)
+}
+
+// A change that puts another picture in this one's place.
+fn start_anew(make_change: fn(edit Design)) {
+  finish_stroke()
+  replaced = @design
+  change(make_change)
+  if @design != replaced { remembering.remember(replaced) }
 }
 
 // Makes one step for Undo.
