@@ -4,11 +4,13 @@ import widgets/dialog
 import widgets/tabs
 import widgets/toasts
 import widgets/tooltips
+import ./binding
+import ./booklet_panel { BookletSheets }
 import ./building { Builder, RealBuilder }
 import ./draw { DrawScreen }
 import ./kept_game { KeptGame, KeptPrintout }
 import ./keys
-import ./printing { PrintScreen, Printout }
+import ./printing { PrintScreen, Printout, Sheets }
 import ./rules/code
 import ./rules/design { Design }
 import ./sharing { CopyLink }
@@ -97,8 +99,10 @@ view MakerPage() {
 view MakerPrintout() {
   if kept_game.is_on {
     <KeptPrintout/>
+  } else if @screen == :shelf and not binding.ticked.is_empty() {
+    <Printout><BookletSheets/></Printout>
   } else if studio.puzzle is some(puzzle) {
-    <Printout puzzle={puzzle} title={printing.heading} shown={printing.pages}/>
+    <Printout><Sheets puzzle={puzzle} title={printing.heading} shown={printing.pages}/></Printout>
   }
 }
 
@@ -121,7 +125,7 @@ view GuestPage() {
         <button on.click={Window.print()}><Icon name={icons.printer}/>"Print this maze"</button>
       </SolveScreen>
     </main>
-    <Printout puzzle={puzzle} title={printing.usual_heading} shown={:maze}/>
+    <Printout><Sheets puzzle={puzzle} title={printing.usual_heading} shown={:maze}/></Printout>
   } else {
     <main class="empty">
       <p role="alert">

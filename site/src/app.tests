@@ -1,5 +1,6 @@
 import random
 import test_tabs { css, open_tab }
+import ./hands { keep_pictures }
 import ./reading { cells_drawn }
 import ./rules/code
 import ./rules/pictures { Picture }
@@ -9,7 +10,8 @@ with test_tabs
 test "every screen fits a phone" {
   tab = open_tab("/")
   tab.resize(360, 740)
-  for screen in ["Draw", "Solve", "Print", "Shelf"] {
+  keep_pictures(tab, ["Cat", "Fish"])
+  for screen in ["Draw", "Solve", "Print", "Shelf", "Tick all", "Solve Maze 2"] {
     tab.click(screen)
     expect not tab.overflows_horizontally(css("html, [role=tablist], .panel"))
   }

@@ -1,7 +1,7 @@
 // Solving a kept maze, which leaves the board alone.
 import icons { Icon }
 import ./keeping
-import ./printing { Printout }
+import ./printing { MazeSheet, Printout }
 import ./sharing { CopyLink }
 import ./solve { SolveScreen }
 
@@ -48,11 +48,8 @@ pub view KeptGame() {
 
 pub view KeptPrintout() {
   if @kept is some(kept) and @puzzle is some(puzzle) {
-    <Printout
-      puzzle={puzzle}
-      title={printing.title_for(kept.heading)}
-      shown={:maze}
-      number={@number}
-    />
+    <Printout>
+      <MazeSheet puzzle={puzzle} title={printing.title_for(kept.heading)} number={@number}/>
+    </Printout>
   }
 }

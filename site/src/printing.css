@@ -51,11 +51,37 @@ form h2 { font-size: 1.6rem; }
   border-bottom: 1px solid;
 }
 
+.quarters {
+  display: grid;
+  grid-template-columns: repeat(2, minmax(0, 1fr));
+  gap: 4cqw 2cqw;
+  margin-top: 4cqw;
+}
+
+.quarters figure { margin: 0; }
+
+.quarters figcaption {
+  margin: 0;
+  color: inherit;
+  font: 700 3.6cqw/1.2 var(--font-heading);
+}
+
 .proofs .paper {
   aspect-ratio: 210 / 297;
   padding: 2.5rem 1.25rem 1rem;
   background: white;
   box-shadow: var(--lift);
+}
+
+.proofs.many {
+  grid-template-columns: repeat(auto-fill, minmax(9rem, 1fr));
+  gap: 0.75rem;
+}
+
+/* The browser only paints the sheets that are in sight. */
+.proofs.many .paper {
+  padding: 0.9rem 0.5rem 0.4rem;
+  content-visibility: auto;
 }
 
 #printout { display: none; }

@@ -6,10 +6,10 @@ import ./rules/puzzle { Puzzle }
 
 pub const usual_heading = "What’s hiding in this maze?"
 
-pub table Pages | label: Str                | has_maze: Bool | has_answer: Bool {
-  both          | "The maze and its answer" | true           | true
-  maze          | "Just the maze"           | true           | false
-  answer        | "Just the answer"         | false          | true
+pub table Pages | label: Str                | booklet_label: Str  | has_maze: Bool | has_answer: Bool {
+  both          | "The maze and its answer" | "Mazes and answers" | true           | true
+  maze          | "Just the maze"           | "Just the mazes"    | true           | false
+  answer        | "Just the answer"         | "Just the answers"  | false          | true
 }
 
 pub var pages = Pages.both
@@ -50,7 +50,7 @@ pub view PrintScreen(puzzle: Puzzle) {
         if @pages == :both { "Print two sheets" } else { "Print one sheet" }
       </button>
     </form>
-    <div class="proofs"><Sheets puzzle={puzzle} title={@heading} shown={@pages}/></div>
+    <Proofs><Sheets puzzle={puzzle} title={@heading} shown={@pages}/></Proofs>
   </div>
 }
 
@@ -58,13 +58,16 @@ pub view HeadingField(typed: Str, on.retype: Text, ...input) {
   <input maxlength="60" placeholder={usual_heading} value={typed} on.input={on.retype(value)} .../>
 }
 
-// This is all that shows on paper, so the browser's own Print works from any screen.
-pub view Printout(puzzle: Puzzle, title: Str, shown: Pages, number: Int? = none) {
-  <div id="printout"><Sheets puzzle={puzzle} title={title} shown={shown} number={number}/></div>
+// Sheets as they're previewed on the screen.
+pub view Proofs(children: view(), are_small: Bool = false) {
+  <div class="proofs" class.many={are_small}>children()</div>
 }
 
-view Sheets(puzzle: Puzzle, title: Str, shown: Pages, number: Int? = none) {
-  if shown.has_maze { <MazeSheet puzzle={puzzle} title={title} number={number}/> }
+// This is all that shows on paper, so the browser's own Print works from any screen.
+pub view Printout(children: view()) { <div id="printout">children()</div> }
+
+pub view Sheets(puzzle: Puzzle, title: Str, shown: Pages) {
+  if shown.has_maze { <MazeSheet puzzle={puzzle} title={title}/> }
   if shown.has_answer {
     <article class="paper answer">
       <h3>"The answer"</h3>
@@ -75,7 +78,7 @@ view Sheets(puzzle: Puzzle, title: Str, shown: Pages, number: Int? = none) {
 }
 
 // A kept maze's number shares the last line, so that it takes no room from the maze.
-view MazeSheet(puzzle: Puzzle, title: Str, number: Int?) {
+pub view MazeSheet(puzzle: Puzzle, title: Str, number: Int? = none) {
   <article class="paper question">
     <h3>{title}</h3>
     <p>
@@ -87,5 +90,20 @@ view MazeSheet(puzzle: Puzzle, title: Str, number: Int?) {
       <span></span>
       if number is some(kept_as) { <b class="mark">"Maze {kept_as}"</b> }
     </p>
+  </article>
+}
+
+// Up to four of a booklet's answers, each with its maze's number.
+pub view AnswerSheet(answers: [(Int, Puzzle)]) {
+  <article class="paper answers">
+    <h3>"The answers"</h3>
+    <div class="quarters">
+      for (number, puzzle) in answers key number {
+        <figure>
+          <figcaption class="mark">"Answer {number}"</figcaption>
+          <MazeArt puzzle={puzzle} trail={puzzle.maze.route} role="img" aria-label="The answer"/>
+        </figure>
+      }
+    </div>
   </article>
 }

@@ -1,19 +1,27 @@
 .shelf-room {
+  display: grid;
+  grid-template: "shelf booklet" auto "earlier booklet" 1fr / minmax(0, 1fr) 20rem;
+  align-items: start;
+  gap: 2rem 2.5rem;
   max-width: 70.5rem;
   margin: 1.5rem auto 0;
 }
+
+#shelf { grid-area: shelf; }
+.shelf-room > :global(#booklet) { grid-area: booklet; }
 
 section:focus { outline: none; }
 
 header {
   display: flex;
   flex-wrap: wrap;
-  align-items: baseline;
+  align-items: center;
   gap: 0.5rem 1rem;
   margin-bottom: 1rem;
 }
 
 h2 { font-size: 1.6rem; }
+header .link { margin-inline-start: auto; }
 
 ul {
   display: grid;
@@ -25,7 +33,7 @@ ul {
 
 .mazes { grid-template-columns: repeat(auto-fill, minmax(min(21rem, 100%), 1fr)); }
 
-#earlier { margin-top: 2rem; }
+#earlier { grid-area: earlier; }
 #earlier h2 { font-size: 1.15rem; }
 #earlier .trouble { margin-top: 0.75rem; }
 
@@ -66,8 +74,13 @@ ul {
 }
 
 .title h3 {
+  flex: 1;
   margin: 0;
-  font: 700 1.1rem var(--font-heading);
+}
+
+.title label {
+  padding-block: 0.25rem;
+  font: 700 1.1rem/1.3 var(--font-heading);
 }
 
 .thumbnail {
@@ -86,5 +99,8 @@ ul {
 }
 
 @media (width < 56rem) {
-  .shelf-room { margin-top: 0.5rem; }
+  .shelf-room {
+    grid-template: "shelf" "earlier" "booklet" / minmax(0, 1fr);
+    margin-top: 0.5rem;
+  }
 }

@@ -2,6 +2,8 @@
 import icons { Icon }
 import widgets/dialog
 import widgets/toasts
+import ./binding
+import ./booklet_panel { BookletPanel }
 import ./keeping
 import ./kept_game
 import ./printing { HeadingField }
@@ -16,6 +18,17 @@ pub view ShelfScreen(on.open: Design) {
       <header>
         <h2>"Your shelf"</h2>
         <span class="muted">"{keeping.shelf.entries.size} of {capacity}"</span>
+        if not keeping.shelf.entries.is_empty() {
+          <button class="link" on.click={Window.focus("booklet")}>"Go to the booklet"</button>
+          <label>
+            <input
+              type="checkbox"
+              checked={binding.are_all_ticked}
+              on.change={binding.tick_all(checked)}
+            />
+            "Tick all"
+          </label>
+        }
       </header>
       if keeping.shelf.entries.is_empty() {
         <p class="empty">"Your shelf is empty. On Draw, press Keep to put a maze here."</p>
@@ -26,6 +39,7 @@ pub view ShelfScreen(on.open: Design) {
       }
     </section>
     <EarlierPictures on.open={on.open(value)}/>
+    <BookletPanel/>
   </div>
 }
 
@@ -33,7 +47,9 @@ view EarlierPictures(on.open: Design) {
   <section id="earlier" aria-label="Earlier pictures">
     <header><h2>"Earlier pictures"</h2></header>
     if remembering.pictures.is_empty() {
-      <p class="muted">"When you clear a picture of your own, or open another, it’s listed here."</p>
+      <p class="muted">
+        "When you clear a picture of your own, or open another, it’s listed here."
+      </p>
     } else {
       <ul class="pictures">
         for i, listed in remembering.pictures {
@@ -60,7 +76,16 @@ view Card(entry: Entry, on.open: Design) {
     if entry.kept is some(kept) {
       <Thumbnail design={kept.design}/>
       <div class="title">
-        <h3>"Maze {entry.number}"</h3>
+        <h3>
+          <label>
+            <input
+              type="checkbox"
+              checked={binding.ticked.has(entry.number)}
+              on.change={binding.tick(entry.number, checked)}
+            />
+            "Maze {entry.number}"
+          </label>
+        </h3>
         <span class="badge">{kept.design.detail.label}</span>
       </div>
       <HeadingField

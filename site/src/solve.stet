@@ -29,8 +29,8 @@ fn centered_on(x: F64, y: F64, scale: F64) -> Zoom {
   Zoom(scale: scale, x: x.clamp(half, 1.0 - half), y: y.clamp(half, 1.0 - half))
 }
 
-// Each `owner` has its own trail in a maze. So a link opens unsolved, even in the tab where its maker
-// has just solved it.
+// Each `owner` has its own trail in a maze. So a link opens unsolved, even in the tab where its
+// maker has just solved it.
 pub view SolveScreen(puzzle: Puzzle, owner: Str, children: view()) {
   live maze = puzzle.maze
   live name = "{owner} {code.encode(puzzle.design)}"

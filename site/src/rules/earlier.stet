@@ -11,7 +11,8 @@ pub data Listed { key number: Int, design: Design }
 
 // Newest first. Those that can't be read are left out, and so are never dropped.
 pub fn readable(stored: [Numbered]) -> List<Listed> {
-  stored.filter_map(item => Listed { number: item.number, design: try code.decode(item.text) })
+  stored
+    .filter_map(item => Listed { number: item.number, design: try code.decode(item.text) })
     .sorted_by(listed => listed.number)
     .reversed()
 }

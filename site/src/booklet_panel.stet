@@ -1,0 +1,62 @@
+// The part of the shelf's screen that sets up the booklet, and the booklet's sheets.
+import icons { Icon }
+import ./binding
+import ./keeping
+import ./printing { AnswerSheet, MazeSheet, Pages, Proofs }
+
+const count_words: List<Text> = ["two", "three", "four", "five", "six", "seven", "eight", "nine"]
+
+table print_label(sheet_count: Int) -> Text {
+  0     => "Print the booklet"
+  1     => "Print one sheet"
+  2..=9 => "Print {count_words[sheet_count - 2]} sheets"
+  else  => "Print {sheet_count} sheets"
+}
+
+pub view BookletPanel() {
+  live count = binding.booklet.sheet_count()
+
+  <section id="booklet" aria-label="The booklet" tabindex="-1">
+    <form on.submit={Window.print()}>
+      <h2>"The booklet"</h2>
+      <fieldset>
+        <legend>"What to print"</legend>
+        for choice in Pages.all {
+          <label>
+            <input
+              type="radio"
+              name="booklet-pages"
+              checked={choice == binding.pages}
+              on.change={binding.choose(choice)}
+            />
+            {choice.booklet_label}
+          </label>
+        }
+      </fieldset>
+      <button class="primary" disabled={@count == 0}>
+        <Icon name={icons.printer}/>
+        {print_label(@count)}
+      </button>
+      if binding.ticked.is_empty() { <p class="muted">"Tick the mazes that you want in it."</p> }
+      for number in binding.left_out {
+        <p class="trouble" role="alert">
+          "Maze {number} fails its check, so it’s left out with its answer."
+        </p>
+      }
+    </form>
+    <Proofs are_small={true}><BookletSheets/></Proofs>
+  </section>
+}
+
+pub view BookletSheets() {
+  for number in binding.booklet.mazes { <KeptSheet number={number}/> }
+  for i, numbers in binding.booklet.answers key i {
+    <AnswerSheet answers={numbers.filter_map(number => (number, try binding.puzzles.get(number)))}/>
+  }
+}
+
+view KeptSheet(number: Int) {
+  if binding.puzzles.get(number) is some(puzzle) and keeping.shelf.get(number) is some(kept) {
+    <MazeSheet puzzle={puzzle} title={printing.title_for(kept.heading)} number={number}/>
+  }
+}

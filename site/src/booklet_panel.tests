@@ -1,0 +1,140 @@
+import test_tabs { BrowserTab, css, open_tab }
+import ./hands { keep_pictures, press_keep, remove_maze, shelved, spoil }
+import ./reading { cells_drawn, maze_drawn }
+import ./rules/pictures { Picture }
+
+with test_tabs
+
+// What each sheet is marked with, in the preview or on paper.
+fn marks(tab: BrowserTab, place: Str) -> List<Text> {
+  List.filled_by(
+    tab.count(css("{place} .paper")),
+    i => tab.texts(css("{place} .paper:nth-child({i + 1}) .mark")).join(", "),
+  )
+}
+
+fn expect_sheets(tab: BrowserTab, button: Str, sheets: List<Text>) {
+  expect tab.is_enabled(button) and marks(tab, ".proofs") == sheets
+  tab.set_printing(true)
+  expect marks(tab, "#printout") == sheets and not tab.is_visible("Your shelf")
+  tab.set_printing(false)
+}
+
+test "the ticked mazes come first, by number, and then their answers, four to a sheet" {
+  set_time_limit(120s)
+  tab = open_tab("/")
+  keep_pictures(tab, Picture.all.map(picture => picture.label))
+  remove_maze(tab, 2)
+  expect tab.is_disabled("Print the booklet") and marks(tab, ".proofs") == []
+  tab.type("Heading of Maze 4", "For Saturday")
+  tab.click("Tick all")
+  mazes: List<Text> = ["Maze 1", "Maze 3", "Maze 4", "Maze 5", "Maze 6"]
+  answers: List<Text> = ["Answer 1, Answer 3, Answer 4, Answer 5", "Answer 6"]
+  expect_sheets(tab, "Print seven sheets", mazes + answers)
+  tab.click("Just the answers")
+  expect_sheets(tab, "Print two sheets", answers)
+  tab.click("Just the mazes")
+  expect_sheets(tab, "Print five sheets", mazes)
+  usual = "What’s hiding in this maze?"
+  tab.set_printing(true)
+  expect tab.texts(css("h3")) == [usual, usual, "For Saturday", usual, usual]
+  tab.set_printing(false)
+
+  for step in ["Tick all", "Maze 4"] { tab.click(step) }
+  expect_sheets(tab, "Print one sheet", ["Maze 4"])
+  tab.click("Mazes and answers")
+  expect_sheets(tab, "Print two sheets", ["Maze 4", "Answer 4"])
+  tab.click("Maze 1")
+  expect_sheets(tab, "Print three sheets", ["Maze 1", "Maze 4", "Answer 1, Answer 4"])
+  expect not tab.is_checked("Tick all")
+}
+
+test "each sheet has the walls that were kept, and each answer is the way through them" {
+  tab = open_tab("/")
+  previews = ["Fish", "Shuffle", "Fine"].map(step => {
+    tab.click(step)
+    _ = press_keep(tab)
+    (maze_drawn(tab, "#preview"), cells_drawn(tab, "#preview .trail"))
+  })
+
+  tab.click("Rocket")
+  tab.reload()
+  for step in ["Shelf", "Tick all"] { tab.click(step) }
+  for place in [".proofs", "#printout"] {
+    for i, (walls, route) in previews {
+      sheet = "{place} .question:nth-child({i + 1})"
+      answer = "{place} .answers figure:nth-child({i + 1})"
+      expect maze_drawn(tab, sheet) == walls and maze_drawn(tab, answer) == walls
+      expect cells_drawn(tab, "{sheet} .trail") + cells_drawn(tab, "{sheet} .picture") == []
+      expect cells_drawn(tab, "{answer} .trail") == route and walls.solve(route[0]) == route
+    }
+  }
+}
+
+test "a maze that fails its check is left out with its answer, and the screen says which" {
+  tab = open_tab("/")
+  keep_pictures(tab, ["Cat", "Fish", "Rocket"])
+  for step in ["Shelf", "Tick all"] { tab.click(step) }
+  spoil(tab, 2)
+  expect tab.texts(css("#booklet [role=alert]"))
+    == ["Maze 2 fails its check, so it’s left out with its answer."]
+  expect_sheets(tab, "Print three sheets", ["Maze 1", "Maze 3", "Answer 1, Answer 3"])
+
+  // The board's maze mustn't be printed in its place.
+  for step in ["Maze 1", "Maze 3"] { tab.click(step) }
+  expect tab.is_disabled("Print the booklet") and tab.count(css(".maze")) == 0
+}
+
+test "the browser's Print only gives the booklet on Shelf, while something is ticked" {
+  (tab, other) = (open_tab("/"), open_tab("/"))
+  keep_pictures(tab, ["Cat", "Fish"])
+  tab.click("Rocket")
+  rocket = maze_drawn(tab, "#preview")
+  for (step, mark_count) in [
+    ("Shelf", 0),
+    ("Maze 2", 2),
+    ("Draw", 0),
+    ("Print", 0),
+    ("Shelf", 2),
+    ("Solve Maze 1", 1),
+    ("Back to the shelf", 2),
+  ] {
+    tab.click(step)
+    expect tab.count(css("#printout .mark")) == mark_count
+    expect (maze_drawn(tab, "#printout .question") == rocket) == (mark_count == 0)
+  }
+
+  remove_maze(other, 2)
+  expect tab.is_disabled("Print the booklet") and maze_drawn(tab, "#printout .answer") == rocket
+}
+
+test "the question before a removal isn't printed over the booklet" {
+  tab = open_tab("/")
+  keep_pictures(tab, ["Cat"])
+  for step in ["Shelf", "Tick all"] { tab.click(step) }
+  tab.set_printing(true)
+  sheets = tab.screen()
+  tab.set_printing(false)
+  tab.click("Remove Maze 1")
+  expect tab.is_visible("Remove Maze 1?")
+  tab.set_printing(true)
+  expect tab.screen() == sheets
+}
+
+test "the shelf holds 40, whose booklet is 50 sheets" {
+  set_time_limit(120s)
+  tab = open_tab("/")
+  for number in 1..=40 {
+    expect press_keep(tab) == "Kept on the shelf as Maze {number}."
+    tab.click("Shuffle")
+  }
+
+  expect press_keep(tab) == "The shelf is full, with 40 mazes. Remove one to make room."
+  expect shelved(tab) == List.filled_by(40, i => "Maze {i + 1}")
+  remove_maze(tab, 1)
+  tab.click("Draw")
+  expect press_keep(tab) == "Kept on the shelf as Maze 41."
+  for step in ["Shelf", "Tick all"] { tab.click(step) }
+  expect tab.is_enabled("Print 50 sheets") and tab.count(css("#printout .paper")) == 50
+  expect marks(tab, ".proofs")[39..41] == ["Maze 41", "Answer 2, Answer 3, Answer 4, Answer 5"]
+}
