@@ -2,41 +2,43 @@
 import ./keeping
 import ./printing { Pages }
 import ./rules/booklet { Booklet }
-import ./rules/puzzle { Puzzle }
+import ./rules/design { Design }
+import ./rules/plan { Plan }
 
 var ticks = Set<Int>()
 pub var pages = Pages.both
 
-// In order. Another tab may have removed a maze since it was ticked.
-live tickable =
-  keeping.shelf.entries.filter(entry => entry.kept is not none).map(entry => entry.number)
+// The headings are left out, so that typing one doesn't check all the mazes again.
+data Tickable { number: Int, design: Design, plan: Plan }
 
-pub live ticked = @tickable.filter(number => @ticks.has(number))
-pub live are_all_ticked = not @ticked.is_empty() and @ticked == @tickable
+live tickable = keeping.shelf.entries.filter_map(entry => {
+  kept = try entry.kept
+  Tickable { number: entry.number, design: kept.design, plan: kept.plan }
+})
 
-pub live puzzles = check_all(@ticked)
+live numbers = @tickable.map(maze => maze.number)
+
+// Another tab may have removed a maze since it was ticked.
+pub live ticked = @numbers.filter(number => @ticks.has(number))
+pub live are_all_ticked = not @ticked.is_empty() and @ticked == @numbers
+
+// Those that pass their check. It's only worked out once something is ticked, and not at each tick.
+pub live puzzles = Map.of(
+  @tickable.filter_map(maze => (maze.number, try maze.plan.check(maze.design))),
+  pair => pair,
+)
+
 pub live left_out = @ticked.filter(number => not @puzzles.has(number))
 
 pub live booklet =
   Booklet.of(@ticked.filter(number => @puzzles.has(number)), @pages.has_maze, @pages.has_answer)
-
-fn check_all(numbers: [Int]) -> Map<Int, Puzzle> {
-  var found = Map<Int, Puzzle>()
-  for number in numbers {
-    if keeping.shelf.get(number) is some(kept) and kept.plan.check(kept.design) is some(puzzle) {
-      found[number] = puzzle
-    }
-  }
-
-  found
-}
 
 pub fn tick(number: Int, is_ticked: Bool) {
   if is_ticked { @ticks.add(number) } else { @ticks.swap_remove(number) }
 }
 
 pub fn tick_all(is_ticked: Bool) {
-  @ticks = if is_ticked { Set.of(@tickable) } else { Set() }
+  @ticks = if is_ticked { Set.of(@numbers) } else { Set() }
 }
 
 pub fn choose(chosen: Pages) { @pages = chosen }
