@@ -11,6 +11,7 @@ const papers = { a4: [8.27, 11.69], letter: [8.5, 11], a5: [5.83, 8.27], long: [
 const colors = { route: "ff9a57", entrance: "157f55", exit: "2f62d8" };
 const maze = ["entrance", "exit"];
 const answer = ["route", "entrance", "exit"];
+const answers = (count) => Array(count).fill(answer).flat();
 
 // The drawing commands of each page.
 function pagesOf(pdf) {
@@ -21,15 +22,17 @@ function pagesOf(pdf) {
   });
 }
 
+// In the order that they're drawn. A route is a line and then a picture, and is only listed once.
 function thingsOn(page) {
   const hex = (share) => Math.round(share * 255).toString(16).padStart(2, "0");
-  const used = [...page.matchAll(/([\d.]+) ([\d.]+) ([\d.]+) rg/gi)]
-    .map((color) => color.slice(1).map(hex).join(""));
-  return Object.keys(colors).filter((thing) => used.includes(colors[thing]));
+  return [...page.matchAll(/([\d.]+) ([\d.]+) ([\d.]+) rg/gi)]
+    .map((color) => color.slice(1).map(hex).join(""))
+    .flatMap((used) => Object.keys(colors).filter((thing) => colors[thing] === used))
+    .filter((thing, i, things) => thing !== things[i - 1]);
 }
 
-async function expectSheets(tab, expected, when) {
-  for (const [paper, [paperWidth, paperHeight]] of Object.entries(papers)) {
+async function expectSheets(tab, expected, when, sizes = papers) {
+  for (const [paper, [paperWidth, paperHeight]] of Object.entries(sizes)) {
     const { data } = await tab.send("Page.printToPDF", { paperWidth, paperHeight });
     const sheets = pagesOf(Buffer.from(data, "base64")).map(thingsOn);
     assert.deepEqual({ when, paper, sheets }, { when, paper, sheets: expected });
@@ -58,4 +61,50 @@ await withTab(process.env.SITE, async (tab) => {
   await expectSheets(tab, [maze], "just the maze is chosen");
   await tab.click("Just the answer");
   await expectSheets(tab, [answer], "just the answer is chosen");
+});
+
+await withTab(process.env.SITE, async (tab) => {
+  await tab.visit("/");
+  for (const picture of ["Cat", "Fish", "Rocket", "Dinosaur", "Umbrella", "Night sky"]) {
+    for (const label of [picture, "Keep"]) await tab.click(label);
+  }
+
+  for (const label of ["Shelf", "Remove Maze 2"]) await tab.click(label);
+  await tab.see("dialog[open]");
+  await tab.run(() => document.querySelector("dialog .danger").click());
+  await tab.see("#shelf:not(:has(#maze-2))");
+  await expectSheets(tab, [maze, answer], "nothing is ticked");
+
+  await tab.run(() => document.querySelector("#maze-4 input[maxlength]").focus());
+  await tab.send("Input.insertText", { text: "W".repeat(60) });
+  await tab.click("Tick all");
+  const fiveMazes = Array(5).fill(maze);
+  await expectSheets(tab, [...fiveMazes, answers(4), answers(1)], "five are ticked");
+  await tab.click("Just the mazes");
+  await expectSheets(tab, fiveMazes, "just the mazes are chosen");
+  await tab.click("Just the answers");
+  await expectSheets(tab, [answers(4), answers(1)], "just the answers are chosen");
+  for (const label of ["Mazes and answers", "Tick all", "Maze 4"]) await tab.click(label);
+  await expectSheets(tab, [maze, answers(1)], "one is ticked");
+
+  for (const label of ["Solve Maze 1", "Hint"]) await tab.click(label);
+  await expectSheets(tab, [maze], "a kept maze is partly solved");
+});
+
+// The largest booklet that there can be.
+await withTab(process.env.SITE, async (tab) => {
+  await tab.visit("/");
+  await tab.click("Fine");
+
+  // Two shuffles can come out the same, so this goes on until the shelf is full.
+  const isFull = () => document.querySelector(".toasts").textContent.includes("shelf is full");
+  for (let tries = 0; !await tab.run(isFull); tries++) {
+    assert.ok(tries < 50, "the shelf never filled");
+    for (const label of ["Shuffle", "Keep"]) await tab.click(label);
+  }
+
+  await tab.visit("/");
+  for (const label of ["Shelf", "Tick all"]) await tab.click(label);
+  const sheets = [...Array(40).fill(maze), ...Array(10).fill(answers(4))];
+  await expectSheets(tab, sheets, "forty fine mazes are ticked", { letter: papers.letter });
 });

@@ -138,3 +138,16 @@ test "the shelf holds 40, whose booklet is 50 sheets" {
   expect tab.is_enabled("Print 50 sheets") and tab.count(css("#printout .paper")) == 50
   expect marks(tab, ".proofs")[39..41] == ["Maze 41", "Answer 2, Answer 3, Answer 4, Answer 5"]
 }
+
+test "a maze is as large in the booklet as on its own sheet, however long the heading" {
+  tab = open_tab("/")
+  tab.click("Print")
+  tab.type("Heading Don’t give the picture away!", "W".repeat(each(0, 60)))
+  keep_pictures(tab, ["Cat"])
+  tab.set_printing(true)
+  alone = tab.bounding_box(css("#printout .question .maze"))
+  tab.set_printing(false)
+  for step in ["Shelf", "Tick all"] { tab.click(step) }
+  tab.set_printing(true)
+  expect tab.bounding_box(css("#printout .question .maze")) == alone
+}

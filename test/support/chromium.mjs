@@ -1,5 +1,6 @@
 // Drives a built site in Chromium, for what a page test can't do: split it into sheets of paper,
-// refuse the clipboard, lose the release of a mouse button, or go on after a panic.
+// refuse the clipboard, lose the release of a mouse button, go on after a panic, race two tabs, or
+// close the browser.
 import { spawn } from "node:child_process";
 import { once } from "node:events";
 import { mkdtemp, readFile, rm } from "node:fs/promises";
@@ -74,6 +75,7 @@ async function openTab(sendToBrowser, origin) {
   return {
     send,
     run,
+    openAnother: () => openTab(sendToBrowser, origin),
     visit: (path) => send("Page.navigate", { url: origin + path }),
     see: (selector) => until((wanted) => document.querySelector(wanted) !== null, selector),
     click: (label) => until((wanted) => {
@@ -85,9 +87,7 @@ async function openTab(sendToBrowser, origin) {
   };
 }
 
-export async function withTab(site, steps) {
-  const server = await serve(site);
-  const profile = await mkdtemp(join(tmpdir(), "maze-"));
+async function withBrowser(profile, origin, steps) {
   const flags = ["--headless", "--remote-debugging-pipe", `--user-data-dir=${profile}`];
 
   // Chromium won't start its sandbox as root.
@@ -99,13 +99,24 @@ export async function withTab(site, steps) {
   const exited = once(chromium, "exit");
   try {
     await Promise.race([
-      openTab(connect(chromium), `http://127.0.0.1:${server.address().port}`).then(steps),
+      openTab(connect(chromium), origin).then(steps),
       exited.then(() => Promise.reject(new Error("Chromium stopped early"))),
     ]);
   } finally {
     chromium.kill();
-    server.close();
     await exited;
+  }
+}
+
+// The browser is closed after each visit, and opened again with what it had stored.
+export async function withTab(site, ...visits) {
+  const server = await serve(site);
+  const profile = await mkdtemp(join(tmpdir(), "maze-"));
+  try {
+    const origin = `http://127.0.0.1:${server.address().port}`;
+    for (const steps of visits) await withBrowser(profile, origin, steps);
+  } finally {
+    server.close();
     await rm(profile, { recursive: true, force: true, maxRetries: 10 });
   }
 }
