@@ -8,6 +8,7 @@ import ./binding
 import ./booklet_panel { BookletSheets }
 import ./building { Builder, RealBuilder }
 import ./draw { DrawScreen }
+import ./keeping
 import ./kept_game { KeptGame, KeptPrintout }
 import ./keys
 import ./printing { PrintScreen, Printout, Sheets }
@@ -22,6 +23,9 @@ import ./studio
 const config = site.Config { base: "./" }
 
 with Builder = RealBuilder {}
+
+// Whatever removes a maze has asked first.
+claim before keeping.remove(_) { dialog.confirm returned true }
 
 table Screen | label: Str {
   draw       | "Draw"

@@ -31,6 +31,11 @@ fn is_ready_made(design: Design) -> Bool {
 
 // Those that leave the list when this design goes to its front.
 pub fn displaced_by(design: Design, listed: [Listed]) -> List<Listed> {
+  // No other picture is dropped while there's room for it.
+  claim every gone in result {
+    listed.has(gone) and (gone.design == design or listed.size >= 5)
+  }
+
   others = listed.filter(other => other.design != design)
   listed.filter(other => other.design == design) + others[min(others.size, limit - 1)..]
 }

@@ -12,4 +12,9 @@ pub fn number_in(stored_key: Str, prefix: Str) -> Int? {
 }
 
 // It's 0 for an empty list, so numbers count up from 1.
-pub fn highest(items: [Numbered]) -> Int { max(items.map(item => item.number).max() else 0, 0) }
+pub fn highest(items: [Numbered]) -> Int {
+  claim result >= 0 and every item in items { item.number <= result }
+  claim result == 0 or any item in items { item.number == result }
+
+  max(items.map(item => item.number).max() else 0, 0)
+}

@@ -26,9 +26,16 @@ pub fn Kept.read(text: Str) -> Kept? {
 }
 
 pub type Shelf { pub readonly entries: List<Entry>, last_number: Int }
+  claim every i in 1..@entries.size { @entries[i - 1].number <= @entries[i].number }
 
 // `used` has the numbers of the mazes that have been removed.
 pub fn Shelf.read(stored: [Numbered], used: [Numbered]) -> Shelf {
+  // Whether or not it can be read, whatever is stored is listed, and nothing else is.
+  claim is_permutation(result.entries, stored.map(item => Entry {
+    number: item.number,
+    kept: Kept.read(item.text),
+  }))
+
   entries = stored.map(item => Entry { number: item.number, kept: Kept.read(item.text) })
   Shelf {
     entries: entries.sorted_by(entry => entry.number),
@@ -48,7 +55,19 @@ pub type Refusal = blank | no_maze | already_there(Int) | full | not_stored
 
 // The number that this design would be kept under.
 pub fn Shelf.number_for(self, design: Design) -> Int {
+  spec is_there = any entry in @entries { entry.kept is some(kept) and kept.design == design }
+  claim fails == (is_there or @entries.size >= 40)
+
   if @number_of(design) is some(number) { fail Refusal.already_there(number) }
   if @entries.size >= capacity { fail Refusal.full }
   @last_number + 1
+}
+
+// A new maze never takes the number of one that's on the shelf, that can't be read, or that has
+// gone.
+pub proof fn a_number_is_never_used_again(stored: [Numbered], used: [Numbered], design: Design) {
+  given = some(Shelf.read(stored, used).number_for(design)) catch _ { none }
+  claim if given is some(number) {
+    number >= 1 and every item in stored + used { item.number < number }
+  }
 }
