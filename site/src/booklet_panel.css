@@ -4,7 +4,7 @@ section {
   gap: 1.5rem;
 }
 
-section:focus { outline: none; }
+form:focus { outline: none; }
 
 h2 { font-size: 1.6rem; }
 .trouble { color: var(--primary-text); }

@@ -16,8 +16,8 @@ table print_label(sheet_count: Int) -> Text {
 pub view BookletPanel() {
   live count = binding.booklet.sheet_count()
 
-  <section id="booklet" aria-label="The booklet" tabindex="-1">
-    <form on.submit={Window.print()}>
+  <section id="booklet" aria-label="The booklet">
+    <form id="booklet-form" tabindex="-1" on.submit={Window.print()}>
       <h2>"The booklet"</h2>
       <fieldset>
         <legend>"What to print"</legend>

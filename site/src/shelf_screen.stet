@@ -19,7 +19,7 @@ pub view ShelfScreen(on.open: Design) {
         <h2>"Your shelf"</h2>
         <span class="muted">"{keeping.shelf.entries.size} of {capacity}"</span>
         if not keeping.shelf.entries.is_empty() {
-          <button class="link" on.click={Window.focus("booklet")}>"Go to the booklet"</button>
+          <button class="link" on.click={Window.focus("booklet-form")}>"Go to the booklet"</button>
           <label>
             <input
               type="checkbox"

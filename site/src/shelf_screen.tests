@@ -50,3 +50,14 @@ test "the focus follows each of a maze's buttons, when they're pressed by keyboa
   tab.press_in("Open Maze 1", "enter")
   expect tab.is_focused(css("#board"))
 }
+
+test "on a phone, going to the booklet brings its print button into sight" {
+  tab = open_tab("/")
+  tab.resize(360, 640)
+  keep_pictures(tab, ["Cat", "Fish", "Rocket", "Dinosaur", "Umbrella", "Night sky"])
+  for step in ["Shelf", "Tick all", "Go to the booklet"] { tab.click(step) }
+  button = tab.bounding_box("Print eight sheets")
+  expect 0.0 <= button.y <= 640.0 - button.height
+  tab.press("tab")
+  expect tab.is_focused("Mazes and answers")
+}
