@@ -25,6 +25,16 @@ test "pressing things at random breaks nothing" {
   expect tab.is_visible("Your picture")
 }
 
+test "pressing things at random on the shelf breaks nothing" {
+  set_time_limit(120s)
+  tab = open_tab("/")
+  keep_pictures(tab, ["Cat", "Fish", "Rocket"])
+  for step in ["Shelf", "Tick all"] { tab.click(step) }
+  tab.run_random_steps(40)
+  tab.visit("/")
+  expect tab.is_visible("Your picture")
+}
+
 // The link is to the very design that she has as her own cat.
 type Place = own_cat | own_fish | linked_cat
 type Deed = nothing | hint | start_over | type_heading

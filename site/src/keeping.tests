@@ -1,8 +1,10 @@
+import random
 import test_tabs { css, open_tab, role, wait }
-import ./hands { keep_pictures, painted, press_keep, remove_maze, shelved, walls_of }
-import ./reading { cells_drawn, maze_drawn }
+import ./hands { keep_pictures, open_saved, painted, press_keep, remove_maze, shelved, walls_of }
+import ./reading { DrawnMaze, cells_drawn, maze_drawn }
 import ./rules/code
 import ./rules/pictures { Picture }
+import ./rules/puzzle { make }
 
 with test_tabs
 
@@ -173,4 +175,60 @@ test "typing a heading doesn't write over what another tab has just saved there"
   tab.store(:unsent, "shelf/1", newer, is_heard: false)
   tab.type("Heading of Maze 1", "F")
   expect tab.stored(:unsent, "shelf/1") == newer and shelved(tab) == []
+}
+
+// It's saved as if an older generator had given the cat the maze that another shuffle gives today.
+test "a kept maze keeps its walls, even if its design would now be given others" {
+  var shuffled = Picture.cat.design()
+  shuffled.seed = 1
+  tab = open_saved(shuffled)
+  walls = maze_drawn(tab, "#preview")
+  kept = Kept { design: Picture.cat.design(), plan: Plan.of(make(shuffled)), heading: "" }
+  tab.store(:unsent, "shelf/1", kept.write())
+  expect walls_of(tab, 1) == walls
+  tab.click("Tick all")
+  expect maze_drawn(tab, "#printout .question") == walls
+}
+
+data Modeled { number: Int, picture: Text, walls: DrawnMaze, heading: Text }
+
+test "whatever two tabs do in turn, each number keeps its maze until it's removed" {
+  set_time_limit(120s)
+  var rng = random.new(each(0..3))
+  tabs = [open_tab("/"), open_tab("/")]
+  var model = List<Modeled>(), last_number = 0
+  for step in 0..30 {
+    tab = tabs[rng.below(2)]
+    at = rng.below(max(model.size, 1))
+    match if model.is_empty() { 0 } else { rng.below(6) } {
+      0..=2 => {
+        picture = Picture.all[rng.below(6)].label
+        for label in ["Draw", picture] { tab.click(label) }
+        said = press_keep(tab)
+        if model.first_where(maze => maze.picture == picture) is some(maze) {
+          expect said == "This one is already on the shelf, as Maze {maze.number}."
+        } else {
+          last_number += 1
+          expect said == "Kept on the shelf as Maze {last_number}."
+          walls = maze_drawn(tab, "#preview")
+          model.push(Modeled { number: last_number, picture, walls, heading: "" })
+        }
+      }
+      3 => remove_maze(tab, model.remove(at).number)
+      4 => {
+        model[at].heading = "Day {step}"
+        tab.click("Shelf")
+        tab.type("Heading of Maze {model[at].number}", model[at].heading)
+      }
+      else => tab.reload()
+    }
+  }
+
+  for tab in tabs {
+    expect shelved(tab) == model.map(maze => "Maze {maze.number}")
+    for maze in model {
+      expect walls_of(tab, maze.number) == maze.walls
+      expect tab.value("Heading of Maze {maze.number}") == maze.heading
+    }
+  }
 }

@@ -31,3 +31,10 @@ test "a plan with a wrong letter is refused, unless that moves a dead end" (at: 
     expect other.maze.route == made.maze.route
   }
 }
+
+// The mazes on people's shelves depend on these letters.
+test "a plan is spelled as it always was" {
+  plan = Plan.of(make(Picture.cat.design()))
+  expect plan.turns.starts_with("dlrrddlllllddllllllrrdlrrrdllllrrrrrdlrd") and plan.exit == 1399
+  expect plan.turns.size == 1600 and plan.turns.bytes.count(letter => letter == 'o') == 1
+}
