@@ -62,6 +62,14 @@ It's also proved that:
 - Neighbors are just the cells that share a side, and a square holds just the cells under it.
 - The squares listed for the board to color are just the painted ones, the frame is never painted,
   and the two doors never share a square.
+- A kept maze's plan, which is its passages written down, can only pass the check as that same maze,
+  with the same walls and route. That it does pass, and comes back from storage, is only tested.
+- The shelf has one entry for each that's stored, in order of number. A design is given a number
+  unless it's there already or there are 40 entries, and that number is above every one that's stored
+  or marked as used. Storing those, and saying the number, are only tested.
+- Given the mazes to print, a booklet has them in order, and then their answers in the same order,
+  four to a sheet. Choosing them from the ticks, and drawing the sheets, are only tested.
+- Each call of the function that removes a maze follows a yes to a question.
 - The check never panics, however bad a proposal is. The other claims are about calls that return.
 
 **Only tested:**
@@ -78,7 +86,12 @@ It's also proved that:
   to its exit. They compare that route with the drawn answer and the board's paint and dots. For one
   picture, they compare the printed sheets with the preview.
 - That the maze and its answer each get one sheet, and that the maze's has none of the route on it.
-  test/sheets.mjs prints PDFs on four sizes of paper.
+  test/sheets.mjs prints PDFs on four sizes of paper. It prints booklets too, and one of forty fine
+  mazes on Letter.
+- That the shelf and the booklet show the walls that the preview had, and the route through them.
+- Which pictures are listed as earlier ones, and what happens when storage is full or damaged.
+- That tabs don't undo each other, and that both lists outlast the browser. test/shelf.mjs has two
+  real tabs press Keep at the same moment, and then closes Chromium and opens it again.
 - What the page does with a maze that fails. Page tests propose bad ones. If the generator itself
   panics, the maze is left blank, and test/panic.mjs checks that Undo and Clear still work.
 - That the picture is disguised, on the ready-made pictures. Its corridors turn about as often as
@@ -129,6 +142,16 @@ The owner has settled the first four.
   picture in another maze. A link has its own trail, so it opens unsolved even for its maker.
 - A saved design that can't be read gives the cat, and is set aside in the browser's storage, as
   `design.unread`.
+- The shelf saves each maze's passages beside its design, and checks them again before it shows
+  them. So it needs no generator, though Open and a copied link still do. Forty fine mazes take about
+  270 KB. On a desktop the shelf then opens in about 30 ms, or 130 ms if they're all ticked.
+- A browser has no lock on its storage, so Keep waits a fifth of a second before it says the number.
+  If another tab has taken that number meanwhile, it takes the next.
+- A kept maze that can't be read counts as one of the 40, and Remove can take it off. An earlier
+  picture that can't be read doesn't count as one of the five, and is never dropped.
+- An earlier picture stays listed when it's opened or kept, and moves to the front when it's next
+  replaced. A design with brushing but no paint counts as blank.
+- If every ticked maze fails its check, the browser's Print gives an empty sheet, and not the board's.
 
 ## The code
 
@@ -144,9 +167,13 @@ site/src/rules has no vars or views. A maze is made in this order:
 | maze.stet, puzzle.stet | Check the result, and hold the claims. |
 | paths.stet | Turns its walls into strokes, and writes the SVG paths. |
 
+The shelf's rules are beside those, in plan.stet, shelf.stet, earlier.stet and booklet.stet.
+
 The views are in site/src, and studio.stet has the design that's being edited. building.stet
-asks for each maze through a port, so that a test can propose a bad one.
+asks for each maze through a port, so that a test can propose a bad one. keeping.stet saves the
+shelf, remembering.stet saves the earlier pictures, and binding.stet has the ticks.
 
 The page uses Stet's look, icons, tabs, dialog, toasts, tooltips, shortcuts, extra/undo and
 extra/zoomable. The drawing board isn't zoomable, since every drag there is a stroke. It doesn't use
-widgets/menus, because each choice is small enough to show at once.
+widgets/menus, because each choice is small enough to show at once. Nor does it use extra/data_table,
+since the shelf is a set of picture cards in one fixed order, with no columns to sort or filter.
