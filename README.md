@@ -34,7 +34,8 @@ Every maze that's shown or printed keeps those four. These must always hold too:
 - A number always means the same maze, wall for wall: the one in the preview when she kept it. Its
   answer is that maze's route, and only Remove takes it off the shelf.
 - No sheet has both a maze to solve and an answer.
-- Saved designs and shared links keep their mazes. They hold no walls, so the generator mustn't change.
+- Saved designs and shared links keep their mazes. They hold no walls, so the generator mustn't
+  change.
 
 **Checked on every maze.** The code that builds a maze isn't proved. It proposes one, and a small
 check tests it before anything is drawn. The check is that the passages form a tree, and that the
