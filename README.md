@@ -10,16 +10,24 @@ written in Stet. Stet's pages are experimental, and this one has only been tried
 - **Solve.** Trace it with a mouse, a finger or the arrow keys, or copy a link that opens it unsolved.
 - **Print.** The maze and its answer come out on separate sheets.
 - **Shelf.** *Keep*, on Draw, puts a maze here under a number. Open it, solve it, or tick several and
-  print them as a booklet. Below are the last five pictures that were replaced on the board.
+  print them as a booklet, on one side of the paper or both. Below are the last five pictures that
+  were replaced on the board.
 
-The design, the shelf and the earlier pictures are kept in the browser, and are the same in every
-tab. The heading on Print, and the trail in each maze, are kept for as long as their tab is open,
-even through a reload. Undo's history and the ticks aren't.
+The design, the shelf, the earlier pictures and *Both sides of the paper* are kept in the browser,
+and are the same in every tab. The heading on Print, and the trail in each maze, are kept for as
+long as their tab is open, even through a reload. Undo's history and the mazes' ticks aren't.
 
     stet run --watch     # serves it at http://127.0.0.1:8080
     stet test --scripts  # needs Node 22.15 or later, and Chromium
     stet prove
     stet release         # writes the site to site/dist
+
+## A question for the owner
+
+**May answers go on the back of a maze?** On both sides of the paper, an odd number of mazes would
+put the first answers on the back of the last maze. No sheet may have both, so that back is left
+without a maze or an answer, and the answers start on a new sheet. It costs one sheet at most: one
+maze and its answer take two sheets, as they do with the box off.
 
 ## The rules
 
@@ -33,7 +41,9 @@ Every maze that's shown or printed keeps those four. These must always hold too:
 
 - A number always means the same maze, wall for wall: the one in the preview when she kept it. Its
   answer is that maze's route, and only Remove takes it off the shelf.
-- No sheet has both a maze to solve and an answer.
+- No sheet has both a maze to solve and an answer, even on opposite sides.
+- The booklet's button counts the sheets that the printer uses.
+- *Both sides of the paper* changes no maze, and leaves out no maze or answer.
 - Saved designs and shared links keep their mazes. They hold no walls, so the generator mustn't
   change.
 
@@ -115,8 +125,13 @@ It's also proved that:
   unchanged isn't added. One that's already listed moves to the front.
 - No tab undoes what another has kept. An entry that can't be read is reported, isn't written over,
   and leaves the others usable.
-- **The booklet** has the ticked mazes by number, one to a sheet, and then their answers, four to a
-  sheet. A maze that fails its check is left out with its answer, and the screen says which.
+- **The booklet** has the ticked mazes by number, one to a page, and then their answers, four to a
+  page. A maze that fails its check is left out with its answer, and the screen says which.
+- ***Both sides of the paper*** is off at first, and each page is then a sheet. When it's on, the
+  pages go front, back, front, back, and the answers start on a front. The preview shows each sheet's
+  two sides together, with labels that aren't printed. A line by the button says to choose two-sided
+  printing in the printer's dialog. The box is for the booklet alone.
+- **A kept maze's number** is printed apart from "I found", and takes no room from the maze.
 - **The browser's Print** gives the booklet on Shelf, if anything is ticked, and a kept maze's sheet
   alone while it's being solved. Otherwise it gives the board's sheets.
 - Someone who follows a link sees no shelf.
