@@ -51,6 +51,25 @@ form h2 { font-size: 1.6rem; }
   border-bottom: 1px solid;
 }
 
+/* The number and the sentence line up with the maze's two sides. */
+.numbered {
+  display: flex;
+  align-items: end;
+  gap: 14cqw;
+  padding-inline: 4.5cqw;
+}
+
+.numbered .mark {
+  flex: none;
+  margin-bottom: 1cqw;
+  padding: 0.6cqw 1.8cqw;
+  border: 1px solid;
+  border-radius: 1cqw;
+  font: 700 2.8cqw/1.2 var(--font-heading);
+}
+
+.numbered .guess { flex: 1; }
+
 .quarters {
   display: grid;
   grid-template-columns: repeat(2, minmax(0, 1fr));

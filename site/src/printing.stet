@@ -77,7 +77,8 @@ pub view Sheets(puzzle: Puzzle, title: Str, shown: Pages) {
   }
 }
 
-// A kept maze's number shares the last line, so that it takes no room from the maze.
+// A kept maze's number shares the last line, so that it takes no room from the maze. It comes
+// first, in a box, where it can't be read as the end of "I found".
 pub view MazeSheet(puzzle: Puzzle, title: Str, number: Int? = none) {
   <article class="paper question">
     <h3>{title}</h3>
@@ -85,11 +86,10 @@ pub view MazeSheet(puzzle: Puzzle, title: Str, number: Int? = none) {
       "Go in at one arrow and find your way out at the other. Color in your path, and a picture appears."
     </p>
     <MazeArt puzzle={puzzle} trail={[]} role="img" aria-label="The maze"/>
-    <p class="guess">
-      "I found"
-      <span></span>
+    <div class.numbered={number is not none}>
       if number is some(kept_as) { <b class="mark">"Maze {kept_as}"</b> }
-    </p>
+      <p class="guess">"I found" <span></span></p>
+    </div>
   </article>
 }
 

@@ -1,4 +1,5 @@
 import test_tabs { css, open_tab, wait }
+import ./hands { keep_pictures }
 import ./reading { cells_drawn, maze_drawn }
 
 with test_tabs
@@ -87,4 +88,25 @@ test "whatever is open over the page, the paper has only the sheets on it" {
   expect tab.screen().contains(words)
   tab.set_printing(true)
   expect tab.screen() == sheets
+}
+
+test "wherever a kept maze is printed, its number is apart from the sentence, and takes no room" {
+  tab = open_tab("/")
+  tab.click("Print")
+  tab.type("Heading Don’t give the picture away!", "W".repeat(each(0, 60)))
+  keep_pictures(tab, ["Cat"])
+  tab.set_printing(true)
+  unnumbered = tab.bounding_box(css("#printout .question .maze"))
+  tab.set_printing(false)
+  tab.click("Shelf")
+  for step in ["Tick all", "Solve Maze 1"] {
+    tab.click(step)
+    tab.set_printing(true)
+    expect tab.bounding_box(css("#printout .question .maze")) == unnumbered
+    expect tab.texts(css("#printout .question :is(.mark, .guess)")) == ["Maze 1", "I found"]
+    mark = tab.bounding_box(css("#printout .question .mark"))
+    guess = tab.bounding_box(css("#printout .guess"))
+    expect guess.x - (mark.x + mark.width) > unnumbered.width / 10.0
+    tab.set_printing(false)
+  }
 }
