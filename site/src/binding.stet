@@ -1,12 +1,16 @@
 // The mazes that are ticked, and the booklet that they're bound into.
+import storage
 import ./keeping
 import ./printing { Pages }
-import ./rules/booklet { Booklet }
+import ./rules/booklet { Booklet, sheets_for }
 import ./rules/design { Design }
 import ./rules/plan { Plan }
 
 var ticks = Set<Int>()
 pub var pages = Pages.both
+
+live saved_two_sided = storage.slot("two-sided", false)
+pub live is_two_sided = @saved_two_sided.value
 
 // The headings are left out, so that typing one doesn't check all the mazes again.
 data Tickable { number: Int, design: Design, plan: Plan }
@@ -30,8 +34,11 @@ pub live puzzles = Map.of(
 
 pub live left_out = @ticked.filter(number => not @puzzles.has(number))
 
-pub live booklet =
+live booklet =
   Booklet.of(@ticked.filter(number => @puzzles.has(number)), @pages.has_maze, @pages.has_answer)
+
+pub live sides = @booklet.sides(@is_two_sided)
+pub live sheets = sheets_for(@sides, @is_two_sided)
 
 pub fn tick(number: Int, is_ticked: Bool) {
   if is_ticked { @ticks.add(number) } else { @ticks.swap_remove(number) }
@@ -42,3 +49,5 @@ pub fn tick_all(is_ticked: Bool) {
 }
 
 pub fn choose(chosen: Pages) { @pages = chosen }
+
+pub fn set_two_sided(is_on: Bool) { @saved_two_sided.set(is_on) }

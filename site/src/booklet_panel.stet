@@ -2,7 +2,8 @@
 import icons { Icon }
 import ./binding
 import ./keeping
-import ./printing { AnswerSheet, MazeSheet, Pages, Proofs }
+import ./printing { AnswerSheet, MazeSheet, Pages, Proofs, SpacerSheet }
+import ./rules/booklet { Side }
 
 const count_words: List<Text> = ["two", "three", "four", "five", "six", "seven", "eight", "nine"]
 
@@ -14,7 +15,7 @@ table print_label(sheet_count: Int) -> Text {
 }
 
 pub view BookletPanel() {
-  live count = binding.booklet.sheet_count()
+  live count = binding.sheets.size
 
   <section id="booklet" aria-label="The booklet">
     <form id="booklet-form" tabindex="-1" on.submit={Window.print()}>
@@ -33,10 +34,27 @@ pub view BookletPanel() {
           </label>
         }
       </fieldset>
-      <button class="primary" disabled={@count == 0}>
+      <label>
+        <input
+          type="checkbox"
+          checked={binding.is_two_sided}
+          on.change={binding.set_two_sided(checked)}
+        />
+        "Both sides of the paper"
+      </label>
+      <button
+        class="primary"
+        disabled={@count == 0}
+        aria-describedby={if binding.is_two_sided { "two-sided-advice" } else { none }}
+      >
         <Icon name={icons.printer}/>
         {print_label(@count)}
       </button>
+      if binding.is_two_sided {
+        <p id="two-sided-advice">
+          "Choose two-sided printing in the printer’s own dialog. This page can’t do that for you."
+        </p>
+      }
       if binding.ticked.is_empty() { <p class="muted">"Tick the mazes that you want in it."</p> }
       for number in binding.left_out {
         <p class="trouble" role="alert">
@@ -49,9 +67,16 @@ pub view BookletPanel() {
 }
 
 pub view BookletSheets() {
-  for number in binding.booklet.mazes { <KeptSheet number={number}/> }
-  for i, numbers in binding.booklet.answers key i {
-    <AnswerSheet answers={numbers.filter_map(number => (number, try binding.puzzles.get(number)))}/>
+  for side in binding.sides key side { <BookletSide side={side}/> }
+}
+
+view BookletSide(side: Side) {
+  match side {
+    :maze(number) => <KeptSheet number={number}/>
+    :spacer => <SpacerSheet/>
+    :answers(numbers) => <AnswerSheet
+      answers={numbers.filter_map(number => (number, try binding.puzzles.get(number)))}
+    />
   }
 }
 

@@ -5,6 +5,11 @@ import ./rules/pictures { Picture }
 
 with test_tabs
 
+const both_sides = "Both sides of the paper"
+
+const advice =
+  "Choose two-sided printing in the printer’s own dialog. This page can’t do that for you."
+
 // What each sheet is marked with, in the preview or on paper.
 fn marks(tab: BrowserTab, place: Str) -> List<Text> {
   List.filled_by(
@@ -17,6 +22,16 @@ fn expect_sheets(tab: BrowserTab, button: Str, sheets: List<Text>) {
   expect tab.is_enabled(button) and marks(tab, ".proofs") == sheets
   tab.set_printing(true)
   expect marks(tab, "#printout") == sheets and not tab.is_visible("Your shelf")
+  tab.set_printing(false)
+}
+
+// Each of `sheets` is the marks on a front and on its back. A last back that's bare isn't a page.
+fn expect_two_sided(tab: BrowserTab, button: Str, sheets: List<(Text, Text)>) {
+  expect tab.is_enabled(button) and tab.is_visible(advice)
+  var pages = sheets.flat_map(((front, back)) => [front, back])
+  if pages.last() == "" { _ = pages.pop() }
+  tab.set_printing(true)
+  expect marks(tab, "#printout") == pages and not tab.is_visible(advice)
   tab.set_printing(false)
 }
 
@@ -121,7 +136,7 @@ test "the question before a removal isn't printed over the booklet" {
   expect tab.screen() == sheets
 }
 
-test "the shelf holds 40, whose booklet is 50 sheets" {
+test "the shelf holds 40, whose booklet is 50 sheets, or 25 on both sides" {
   set_time_limit(120s)
   tab = open_tab("/")
   for number in 1..=40 {
@@ -137,6 +152,8 @@ test "the shelf holds 40, whose booklet is 50 sheets" {
   for step in ["Shelf", "Tick all"] { tab.click(step) }
   expect tab.is_enabled("Print 50 sheets") and tab.count(css("#printout .paper")) == 50
   expect marks(tab, ".proofs")[39..41] == ["Maze 41", "Answer 2, Answer 3, Answer 4, Answer 5"]
+  tab.click(both_sides)
+  expect tab.is_enabled("Print 25 sheets") and tab.count(css("#printout .paper")) == 50
 }
 
 test "a maze is as large in the booklet as on its own sheet, however long the heading" {
@@ -150,4 +167,94 @@ test "a maze is as large in the booklet as on its own sheet, however long the he
   for step in ["Shelf", "Tick all"] { tab.click(step) }
   tab.set_printing(true)
   expect tab.bounding_box(css("#printout .question .maze")) == alone
+}
+
+test "on both sides, four mazes and their answers are three sheets and five pages" {
+  set_time_limit(120s)
+  tab = open_tab("/")
+  keep_pictures(tab, ["Cat", "Fish", "Rocket", "Dinosaur"])
+  for step in ["Shelf", "Tick all", "Mazes and answers"] { tab.click(step) }
+  expect not tab.is_checked(both_sides) and tab.is_enabled("Print five sheets")
+  tab.click(both_sides)
+  expect_two_sided(tab, "Print three sheets", [
+    ("Maze 1", "Maze 2"),
+    ("Maze 3", "Maze 4"),
+    ("Answer 1, Answer 2, Answer 3, Answer 4", ""),
+  ])
+}
+
+test "on both sides, six mazes and their answers are four sheets, and eight again with the box off" {
+  set_time_limit(120s)
+  tab = open_tab("/")
+  keep_pictures(tab, Picture.all.map(picture => picture.label))
+  for step in ["Shelf", "Tick all", both_sides] { tab.click(step) }
+  answers: List<Text> = ["Answer 1, Answer 2, Answer 3, Answer 4", "Answer 5, Answer 6"]
+  expect_two_sided(tab, "Print four sheets", [
+    ("Maze 1", "Maze 2"),
+    ("Maze 3", "Maze 4"),
+    ("Maze 5", "Maze 6"),
+    (answers[0], answers[1]),
+  ])
+
+  tab.click(both_sides)
+  expect_sheets(tab, "Print eight sheets", List.filled_by(6, i => "Maze {i + 1}") + answers)
+  expect not tab.is_visible(advice)
+}
+
+test "on both sides, the last of five mazes has its sheet to itself, with or without answers" {
+  set_time_limit(120s)
+  tab = open_tab("/")
+  keep_pictures(tab, Picture.all.map(picture => picture.label))
+  remove_maze(tab, 2)
+  for step in ["Tick all", both_sides, "Just the mazes"] { tab.click(step) }
+  mazes: List<(Text, Text)> = [("Maze 1", "Maze 3"), ("Maze 4", "Maze 5"), ("Maze 6", "")]
+  answers: List<(Text, Text)> = [("Answer 1, Answer 3, Answer 4, Answer 5", "Answer 6")]
+  expect_two_sided(tab, "Print three sheets", mazes)
+  tab.click("Just the answers")
+  expect_two_sided(tab, "Print one sheet", answers)
+  tab.click("Mazes and answers")
+  expect_two_sided(tab, "Print four sheets", mazes + answers)
+  tab.set_printing(true)
+  expect tab.texts(css("#printout .paper:nth-child(6)")) == ["The answers start on the next sheet."]
+}
+
+test "on both sides, a maze that fails its check takes no side" {
+  tab = open_tab("/")
+  keep_pictures(tab, ["Cat", "Fish"])
+  for step in ["Shelf", "Tick all", both_sides] { tab.click(step) }
+  spoil(tab, 1)
+  expect_two_sided(tab, "Print two sheets", [("Maze 2", ""), ("Answer 2", "")])
+}
+
+test "the box outlasts a reload, though the ticks don't, and is the same in every tab" {
+  tab = open_tab("/")
+  keep_pictures(tab, ["Cat"])
+  for step in ["Shelf", "Maze 1", both_sides] { tab.click(step) }
+  tab.reload()
+  tab.click("Shelf")
+  expect tab.is_checked(both_sides) and not tab.is_checked("Maze 1")
+  expect tab.is_disabled("Print the booklet")
+  other = open_tab("/")
+  other.click("Shelf")
+  expect other.is_checked(both_sides)
+  other.click(both_sides)
+  expect not tab.is_checked(both_sides)
+}
+
+test "the box works when nothing can be saved" {
+  tab = open_tab("/")
+  keep_pictures(tab, ["Cat", "Fish"])
+  tab.set_storage_full(true)
+  for step in ["Shelf", "Tick all", both_sides] { tab.click(step) }
+  expect tab.is_checked(both_sides) and tab.is_enabled("Print two sheets")
+}
+
+test "the box leaves the board's sheets, and a kept maze's own sheet, as they were" {
+  tab = open_tab("/")
+  keep_pictures(tab, ["Cat"])
+  for step in ["Shelf", both_sides, "Print"] { tab.click(step) }
+  expect tab.is_enabled("Print two sheets") and marks(tab, "#printout") == ["", ""]
+  for step in ["Shelf", "Tick all", "Solve Maze 1"] { tab.click(step) }
+  tab.set_printing(true)
+  expect marks(tab, "#printout") == ["Maze 1"]
 }

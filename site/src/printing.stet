@@ -93,6 +93,11 @@ pub view MazeSheet(puzzle: Puzzle, title: Str, number: Int? = none) {
   </article>
 }
 
+// The back of a booklet's last maze. It has a line on it, since a printer may skip an empty page.
+pub view SpacerSheet() {
+  <article class="paper spacer"><p>"The answers start on the next sheet."</p></article>
+}
+
 // Up to four of a booklet's answers, each with its maze's number.
 pub view AnswerSheet(answers: [(Int, Puzzle)]) {
   <article class="paper answers">

@@ -99,7 +99,7 @@ test "wherever a kept maze is printed, its number is apart from the sentence, an
   unnumbered = tab.bounding_box(css("#printout .question .maze"))
   tab.set_printing(false)
   tab.click("Shelf")
-  for step in ["Tick all", "Solve Maze 1"] {
+  for step in ["Tick all", "Both sides of the paper", "Solve Maze 1"] {
     tab.click(step)
     tab.set_printing(true)
     expect tab.bounding_box(css("#printout .question .maze")) == unnumbered

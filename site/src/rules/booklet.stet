@@ -1,24 +1,45 @@
-// Which maze goes on which sheet of a booklet.
+// Which maze goes on which page of a booklet, and which page on which sheet of paper.
 
-const answers_per_sheet = 4
+const answers_per_page = 4
 
-// Each of `mazes` has a sheet to itself. The sheets of `answers` follow, so no sheet has both.
+// Each of `mazes` has a page to itself, and the pages of `answers` follow.
 pub data Booklet { mazes: List<Int>, answers: List<List<Int>> }
 
 pub fn Booklet.of(numbers: [Int], has_mazes: Bool, has_answers: Bool) -> Booklet {
   claim if has_mazes { result.mazes == numbers } else { result.mazes.is_empty() }
 
-  // The answers are in the same order, four to a sheet, and only the last sheet may have fewer.
+  // The answers are in the same order, four to a page, and only the last page may have fewer.
   claim result.answers.size == if has_answers { (numbers.size + 3) / 4 } else { 0 }
-  claim every i, sheet in result.answers { sheet == numbers[4 * i..min(4 * i + 4, numbers.size)] }
+  claim every i, page in result.answers { page == numbers[4 * i..min(4 * i + 4, numbers.size)] }
 
   var booklet = Booklet { mazes: [], answers: [] }
   if has_mazes { booklet.mazes.extend(numbers) }
   if has_answers {
-    for sheet in numbers.chunks(answers_per_sheet) { booklet.answers.push(sheet) }
+    for page in numbers.chunks(answers_per_page) { booklet.answers.push(page) }
   }
 
   booklet
 }
 
-pub fn Booklet.sheet_count(self) -> Int { @mazes.size + @answers.size }
+// What's printed on one side of a sheet. A spacer keeps the answers off the back of the last maze.
+pub type Side = maze(Int) | spacer | answers(List<Int>)
+
+// The pages that the printer gets, in order.
+pub fn Booklet.sides(self, is_two_sided: Bool) -> List<Side> {
+  var sides = @mazes.map(number => Side.maze(number))
+  if is_two_sided and sides.size % 2 == 1 and not @answers.is_empty() { sides.push(:spacer) }
+  sides + @answers.map(numbers => Side.answers(numbers))
+}
+
+// `back` is none if the printer gets no page for it.
+pub data Sheet { front: Side, back: Side? }
+
+// The paper that a printer puts those pages on.
+pub fn sheets_for(sides: [Side], is_two_sided: Bool) -> List<Sheet> {
+  var sheets = List<Sheet>()
+  for printed in sides.chunks(if is_two_sided { 2 } else { 1 }) {
+    sheets.push(Sheet { front: printed[0], back: printed.get(1) })
+  }
+
+  sheets
+}
