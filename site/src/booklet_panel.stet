@@ -2,7 +2,7 @@
 import icons { Icon }
 import ./binding
 import ./keeping
-import ./printing { AnswerSheet, MazeSheet, Pages, Proofs, SpacerSheet }
+import ./printing { AnswerSheet, BareSheet, MazeSheet, Pages, Proofs, SpacerSheet }
 import ./rules/booklet { Side }
 
 const count_words: List<Text> = ["two", "three", "four", "five", "six", "seven", "eight", "nine"]
@@ -62,8 +62,26 @@ pub view BookletPanel() {
         </p>
       }
     </form>
-    <Proofs are_small={true}><BookletSheets/></Proofs>
+    <Proofs are_small={true}>
+      if binding.is_two_sided { <TwoSidedSheets/> } else { <BookletSheets/> }
+    </Proofs>
   </section>
+}
+
+// This is only for the preview, so its labels never reach the paper.
+view TwoSidedSheets() {
+  for i, sheet in binding.sheets key i {
+    <div class="two-sides">
+      <figure>
+        <figcaption>"Sheet {i + 1}, front"</figcaption>
+        <BookletSide side={sheet.front}/>
+      </figure>
+      <figure>
+        <figcaption>"Sheet {i + 1}, back"</figcaption>
+        if sheet.back is some(back) { <BookletSide side={back}/> } else { <BareSheet/> }
+      </figure>
+    </div>
+  }
 }
 
 pub view BookletSheets() {

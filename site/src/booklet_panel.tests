@@ -28,10 +28,19 @@ fn expect_sheets(tab: BrowserTab, button: Str, sheets: List<Text>) {
 // Each of `sheets` is the marks on a front and on its back. A last back that's bare isn't a page.
 fn expect_two_sided(tab: BrowserTab, button: Str, sheets: List<(Text, Text)>) {
   expect tab.is_enabled(button) and tab.is_visible(advice)
+  expect tab.count(css(".two-sides")) == sheets.size
+  for i, (front, back) in sheets {
+    sides = ".two-sides:nth-child({i + 1}) > figure"
+    expect tab.texts(css("{sides} > figcaption")) == ["Sheet {i + 1}, front", "Sheet {i + 1}, back"]
+    expect tab.texts(css("{sides}:first-child .mark")).join(", ") == front
+    expect tab.texts(css("{sides}:last-child .mark")).join(", ") == back
+  }
+
   var pages = sheets.flat_map(((front, back)) => [front, back])
   if pages.last() == "" { _ = pages.pop() }
   tab.set_printing(true)
   expect marks(tab, "#printout") == pages and not tab.is_visible(advice)
+  expect not tab.screen().contains("Sheet ")
   tab.set_printing(false)
 }
 
@@ -82,6 +91,19 @@ test "each sheet has the walls that were kept, and each answer is the way throug
       expect maze_drawn(tab, sheet) == walls and maze_drawn(tab, answer) == walls
       expect cells_drawn(tab, "{sheet} .trail") + cells_drawn(tab, "{sheet} .picture") == []
       expect cells_drawn(tab, "{answer} .trail") == route and walls.solve(route[0]) == route
+    }
+  }
+
+  tab.click(both_sides)
+  for i, (walls, route) in previews {
+    previewed = ".two-sides:nth-child({i / 2 + 1}) > figure:nth-child({i % 2 + 1})"
+    for sheet in [previewed, "#printout .question:nth-child({i + 1})"] {
+      expect maze_drawn(tab, sheet) == walls and cells_drawn(tab, "{sheet} .trail") == []
+    }
+
+    for place in [".proofs", "#printout"] {
+      answer = "{place} .answers figure:nth-child({i + 1})"
+      expect maze_drawn(tab, answer) == walls and cells_drawn(tab, "{answer} .trail") == route
     }
   }
 }
@@ -257,4 +279,22 @@ test "the box leaves the board's sheets, and a kept maze's own sheet, as they we
   for step in ["Shelf", "Tick all", "Solve Maze 1"] { tab.click(step) }
   tab.set_printing(true)
   expect marks(tab, "#printout") == ["Maze 1"]
+}
+
+test "the box works by keyboard, and a sheet's two sides are side by side, even on a phone" {
+  tab = open_tab("/")
+  tab.resize(each(320, 390, 700, 1280), 800)
+  keep_pictures(tab, ["Cat"])
+  for step in ["Shelf", "Tick all"] { tab.click(step) }
+  tab.focus("Mazes and answers")
+  for key in ["tab", "space"] { tab.press(key) }
+  expect tab.is_checked(both_sides) and tab.is_focused(both_sides)
+  tab.press("tab")
+  expect tab.is_focused("Print two sheets") and not tab.overflows_horizontally(css("html"))
+  for sheet in 1..=2 {
+    front = tab.bounding_box(css(".two-sides:nth-child({sheet}) > :first-child .paper"))
+    back = tab.bounding_box(css(".two-sides:nth-child({sheet}) > :last-child .paper"))
+    expect front.y == back.y and front.x + front.width < back.x
+    expect (front.width - back.width).abs() < 1.0
+  }
 }

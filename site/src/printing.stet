@@ -95,8 +95,11 @@ pub view MazeSheet(puzzle: Puzzle, title: Str, number: Int? = none) {
 
 // The back of a booklet's last maze. It has a line on it, since a printer may skip an empty page.
 pub view SpacerSheet() {
-  <article class="paper spacer"><p>"The answers start on the next sheet."</p></article>
+  <article class="paper"><p>"The answers start on the next sheet."</p></article>
 }
+
+// A back that nothing is printed on, for the preview.
+pub view BareSheet() { <div class="paper" role="img" aria-label="Nothing is printed here"></div> }
 
 // Up to four of a booklet's answers, each with its maze's number.
 pub view AnswerSheet(answers: [(Int, Puzzle)]) {
