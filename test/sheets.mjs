@@ -1,6 +1,7 @@
 #!/usr/bin/env node
 // Prints the built page to a PDF, and looks at what's on each sheet.
 import assert from "node:assert/strict";
+import { isDeepStrictEqual } from "node:util";
 import { inflateSync } from "node:zlib";
 import { withTab } from "./support/chromium.mjs";
 
@@ -31,11 +32,37 @@ function thingsOn(page) {
     .filter((thing, i, things) => thing !== things[i - 1]);
 }
 
+// As the codes of their glyphs.
+const lettersOn = (page) => page.match(/<\w+> Tj/g).join();
+
+async function print(tab, [paperWidth, paperHeight]) {
+  const { data } = await tab.send("Page.printToPDF", { paperWidth, paperHeight });
+  return pagesOf(Buffer.from(data, "base64"));
+}
+
 async function expectSheets(tab, expected, when, sizes = papers) {
-  for (const [paper, [paperWidth, paperHeight]] of Object.entries(sizes)) {
-    const { data } = await tab.send("Page.printToPDF", { paperWidth, paperHeight });
-    const sheets = pagesOf(Buffer.from(data, "base64")).map(thingsOn);
+  for (const [paper, size] of Object.entries(sizes)) {
+    const sheets = (await print(tab, size)).map(thingsOn);
     assert.deepEqual({ when, paper, sheets }, { when, paper, sheets: expected });
+  }
+}
+
+// Ticks the box for one printing. The pages must be drawn just as they are without it, and so have
+// no label from the preview. `spacerAt` is where there's one more, with no maze or answer on it.
+async function expectBothSides(tab, { button, pageCount, spacerAt }) {
+  for (const paper of ["a4", "letter"]) {
+    const oneSided = await print(tab, papers[paper]);
+    await tab.click("Both sides of the paper");
+    const said = await tab.run(() => document.querySelector("#booklet button").textContent);
+    const pages = await print(tab, papers[paper]);
+    await tab.click("Both sides of the paper");
+    assert.deepEqual([paper, said, pages.length], [paper, button, pageCount]);
+    if (spacerAt !== undefined) assert.deepEqual(pages.splice(spacerAt, 1).map(thingsOn), [[]]);
+
+    // A PDF's coordinates count from the top of the first page, so the spacer shifts those after it.
+    const drawn = (page, i) => i >= spacerAt ? [thingsOn(page), lettersOn(page)] : page;
+    const areSame = isDeepStrictEqual(pages.map(drawn), oneSided.map(drawn));
+    assert.ok(areSame, `${button}: the box changed a page on ${paper}`);
   }
 }
 
@@ -69,7 +96,14 @@ await withTab(process.env.SITE, async (tab) => {
     for (const label of [picture, "Keep"]) await tab.click(label);
   }
 
-  for (const label of ["Shelf", "Remove Maze 2"]) await tab.click(label);
+  await tab.click("Shelf");
+  await tab.see("#maze-6");
+  await tab.click("Tick all");
+  await expectBothSides(tab, { button: "Print four sheets", pageCount: 8 });
+  for (const label of ["Maze 5", "Maze 6"]) await tab.click(label);
+  await expectBothSides(tab, { button: "Print three sheets", pageCount: 5 });
+
+  for (const label of ["Tick all", "Tick all", "Remove Maze 2"]) await tab.click(label);
   await tab.see("dialog[open]");
   await tab.run(() => document.querySelector("dialog .danger").click());
   await tab.see("#shelf:not(:has(#maze-2))");
@@ -80,15 +114,21 @@ await withTab(process.env.SITE, async (tab) => {
   await tab.click("Tick all");
   const fiveMazes = Array(5).fill(maze);
   await expectSheets(tab, [...fiveMazes, answers(4), answers(1)], "five are ticked");
+  await expectBothSides(tab, { button: "Print four sheets", pageCount: 8, spacerAt: 5 });
   await tab.click("Just the mazes");
   await expectSheets(tab, fiveMazes, "just the mazes are chosen");
+  await expectBothSides(tab, { button: "Print three sheets", pageCount: 5 });
   await tab.click("Just the answers");
   await expectSheets(tab, [answers(4), answers(1)], "just the answers are chosen");
+  await expectBothSides(tab, { button: "Print one sheet", pageCount: 2 });
   for (const label of ["Mazes and answers", "Tick all", "Maze 4"]) await tab.click(label);
   await expectSheets(tab, [maze, answers(1)], "one is ticked");
+  await expectBothSides(tab, { button: "Print two sheets", pageCount: 3, spacerAt: 1 });
 
   for (const label of ["Solve Maze 1", "Hint"]) await tab.click(label);
   await expectSheets(tab, [maze], "a kept maze is partly solved");
+  for (const label of ["Back to the shelf", "Both sides", "Solve Maze 4"]) await tab.click(label);
+  await expectSheets(tab, [maze], "a kept maze with a long heading is solved with the box on");
 });
 
 // The largest booklet that there can be.
@@ -107,4 +147,5 @@ await withTab(process.env.SITE, async (tab) => {
   for (const label of ["Shelf", "Tick all"]) await tab.click(label);
   const sheets = [...Array(40).fill(maze), ...Array(10).fill(answers(4))];
   await expectSheets(tab, sheets, "forty fine mazes are ticked", { letter: papers.letter });
+  await expectBothSides(tab, { button: "Print 25 sheets", pageCount: 50 });
 });
