@@ -99,7 +99,9 @@ pub view SpacerSheet() {
 }
 
 // A back that nothing is printed on, for the preview.
-pub view BareSheet() { <div class="paper" role="img" aria-label="Nothing is printed here"></div> }
+pub view BareSheet() {
+  <div class="paper" role="img" aria-label="Nothing is printed here"></div>
+}
 
 // Up to four of a booklet's answers, each with its maze's number.
 pub view AnswerSheet(answers: [(Int, Puzzle)]) {

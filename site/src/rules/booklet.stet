@@ -26,6 +26,13 @@ pub type Side = maze(Int) | spacer | answers(List<Int>)
 
 // The pages that the printer gets, in order.
 pub fn Booklet.sides(self, is_two_sided: Bool) -> List<Side> {
+  // Every maze comes first and every page of answers last, in order, with only a spacer between.
+  spec gap = result.size - @mazes.size - @answers.size
+  claim gap == if is_two_sided and @mazes.size % 2 == 1 and @answers.size > 0 { 1 } else { 0 }
+  claim every i, number in @mazes { result[i] == :maze(number) }
+  claim if gap == 1 { result[@mazes.size] == :spacer }
+  claim every i, numbers in @answers { result[@mazes.size + gap + i] == :answers(numbers) }
+
   var sides = @mazes.map(number => Side.maze(number))
   if is_two_sided and sides.size % 2 == 1 and not @answers.is_empty() { sides.push(:spacer) }
   sides + @answers.map(numbers => Side.answers(numbers))
@@ -36,10 +43,30 @@ pub data Sheet { front: Side, back: Side? }
 
 // The paper that a printer puts those pages on.
 pub fn sheets_for(sides: [Side], is_two_sided: Bool) -> List<Sheet> {
+  claim result.size == if is_two_sided { (sides.size + 1) / 2 } else { sides.size }
+  claim every i, sheet in result {
+    if is_two_sided {
+      sheet.front == sides[2 * i] and sheet.back == sides.get(2 * i + 1)
+    } else {
+      sheet.front == sides[i] and sheet.back is none
+    }
+  }
+
   var sheets = List<Sheet>()
   for printed in sides.chunks(if is_two_sided { 2 } else { 1 }) {
     sheets.push(Sheet { front: printed[0], back: printed.get(1) })
   }
 
   sheets
+}
+
+// Whoever is handed a maze can't turn it over and find an answer, and a spacer is never a front.
+pub proof fn no_sheet_has_a_maze_and_an_answer(booklet: Booklet, is_two_sided: Bool) {
+  claim every sheet in sheets_for(booklet.sides(is_two_sided), is_two_sided) {
+    match sheet.front {
+      :maze(_) => sheet.back is not some(:answers(_))
+      :answers(_) => sheet.back is not some(:maze(_))
+      :spacer => false
+    }
+  }
 }
