@@ -79,7 +79,10 @@ It's also proved that:
   unless it's there already or there are 40 entries, and that number is above every one that's stored
   or marked as used. Storing those, and saying the number, are only tested.
 - Given the mazes to print, a booklet has them in order, and then their answers in the same order,
-  four to a sheet. Choosing them from the ticks, and drawing the sheets, are only tested.
+  four to a page. On both sides it has those same pages, two to a sheet, and one more just where an
+  odd number of mazes is followed by answers. No sheet has a maze on one side and an answer on the
+  other. Choosing the mazes from the ticks, drawing the pages, and showing the count on the button
+  are only tested.
 - Each call of the function that removes a maze follows a yes to a question.
 - The check never panics, however bad a proposal is. The other claims are about calls that return.
 
@@ -99,6 +102,11 @@ It's also proved that:
 - That the maze and its answer each get one sheet, and that the maze's has none of the route on it.
   test/sheets.mjs prints PDFs on four sizes of paper. It prints booklets too, and one of forty fine
   mazes on Letter.
+- That the printer gets the pages that the button counted. On A4 and Letter, test/sheets.mjs prints
+  booklets with *Both sides of the paper* on and off, and compares them page by page. No real printer
+  has been tried.
+- That a kept maze's number is apart from "I found", and that the maze is as large as one without a
+  number.
 - That the shelf and the booklet show the walls that the preview had, and the route through them.
 - Which pictures are listed as earlier ones, and what happens when storage is full or damaged.
 - That tabs don't undo each other, and that both lists outlast the browser. test/shelf.mjs has two
@@ -168,6 +176,9 @@ The owner has settled the first four.
 - An earlier picture stays listed when it's opened or kept, and moves to the front when it's next
   replaced. A design with brushing but no paint counts as blank.
 - If every ticked maze fails its check, the browser's Print gives an empty sheet, and not the board's.
+- The back that's left between the mazes and the answers says "The answers start on the next sheet."
+  A printer may skip a page that's quite empty, which would put the answers there after all. A bare
+  back at the very end shows in the preview, and isn't sent to the printer.
 
 ## The code
 
@@ -187,7 +198,8 @@ The shelf's rules are beside those, in plan.stet, shelf.stet, earlier.stet and b
 
 The views are in site/src, and studio.stet has the design that's being edited. building.stet
 asks for each maze through a port, so that a test can propose a bad one. keeping.stet saves the
-shelf, remembering.stet saves the earlier pictures, and binding.stet has the ticks.
+shelf, remembering.stet saves the earlier pictures, and binding.stet has the ticks and the
+booklet's settings.
 
 The page uses Stet's look, icons, tabs, dialog, toasts, tooltips, shortcuts, extra/undo and
 extra/zoomable. The drawing board isn't zoomable, since every drag there is a stroke. It doesn't use
