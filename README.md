@@ -53,7 +53,7 @@ route runs through it from one chosen door to the other, covers all the paint, a
 it. If a maze ever fails, the page says so, and doesn't show or print it. The design can still be
 shuffled, changed, undone or cleared.
 
-**Proved,** of every maze that passes that check, and there's no other way to make one:
+**Proved.** The only way to make a maze is to pass that check. For every maze that does:
 
 - Its route goes from the entrance to the exit by open passages, without visiting a cell twice, and
   no other way does that.
@@ -64,27 +64,34 @@ shuffled, changed, undone or cleared.
 - Links and approaches never fill a patch of three cells by three.
 - Between two cells, a wall stands exactly where there's no passage. The rim has just two gaps, at
   the two ends of the route, and each is in the square where its door was put.
-- The strokes that are drawn for it cover those walls, and nothing else. The proof stops at the list
-  of strokes, so writing them as SVG is only tested.
-- A hint lands on the route.
+- The lines that are worked out for drawing it cover those walls, and nothing else.
+- A hint lands on the route. That it leads onward is only tested.
 
 It's also proved that:
 
-- Neighbors are just the cells that share a side, and a square holds just the cells under it.
-- The squares listed for the board to color are just the painted ones, the frame is never painted,
-  and the two doors never share a square.
-- A kept maze's plan, which is its passages written down, can only pass the check as that same maze,
-  with the same walls and route. That it does pass, and comes back from storage, is only tested.
-- The shelf has one entry for each that's stored, in order of number. A design is given a number
-  unless it's there already or there are 40 entries, and that number is above every one that's stored
-  or marked as used. Storing those, and saying the number, are only tested.
-- Given the mazes to print, a booklet has them in order, and then their answers in the same order,
-  four to a page. On both sides it has those same pages, two to a sheet, and one more just where an
-  odd number of mazes is followed by answers. No sheet has a maze on one side and an answer on the
-  other. Choosing the mazes from the ticks, drawing the pages, and showing the count on the button
-  are only tested.
-- Each call of the function that removes a maze follows a yes to a question.
-- The check never panics, however bad a proposal is. The other claims are about calls that return.
+- A passage only joins cells that share a side, and each square of the board stands for just the
+  cells under it.
+- The board is given just the painted squares to color. The frame is never painted, and the two doors
+  never share a square.
+- If a kept maze is read back as it was saved, and passes the check, it has the same walls and route.
+  That it does come back, and does pass, is only tested.
+- The shelf lists every saved maze that it's given, in order of number.
+- A design is given a number unless it's on the shelf already, or the shelf holds 40. That number is
+  higher than any that's on the shelf or recorded as used.
+- A booklet has the chosen mazes in order, and then their answers in the same order, four to a page.
+- *Both sides of the paper* keeps those pages, two to a sheet. It adds one page, and only where an odd
+  number of mazes is followed by answers.
+- No sheet of a booklet has a maze on one side and an answer on the other. That takes for granted
+  that each page fits on one side, and that the printer is set to two-sided only when the box is on.
+  Otherwise an answer can land on the back of a maze, as it can from the Print screen (REVIEWS.md).
+- Remove only acts after a yes to a question. That it takes the maze that was asked about, and that
+  nothing else takes one off the shelf, are only tested.
+- The check never crashes, however bad a maze it's given. The rest is proved of code that doesn't
+  crash or hang.
+
+The proofs stop short of the screen, the paper and the browser's storage. Drawing the mazes, turning
+the ticks into a booklet, showing its count of sheets, and saving and loading the shelf and its used
+numbers are only tested.
 
 **Only tested:**
 
