@@ -65,3 +65,74 @@ I drove the built page in Chromium, and printed to PDF. No real printer or phone
   heading. Going Back to a page that the browser had frozen. A link that's cut short.
 - **The controls.** A double click or tap on Remove, shortcuts with nothing focused or with the help
   open, typing a heading with forty mazes ticked, and the booklet on a screen 320 pixels wide.
+
+## 2027-01-09, at 0dfba45
+
+A second look at the same code, where the first didn't go. The four bugs above are still open. I
+drove the built page in Chromium with mouse, touch and key events. Phones were emulated, and
+printing was to PDF. None of these bugs gives a wrong maze or a wrong answer.
+
+### Bugs, worst first
+
+**5. If the browser is killed, up to a minute of drawing is lost without a word.**
+
+- Input: start Chromium with a new profile, choose the fish, and wait 8 seconds. Clear, and paint ten
+  rows of ten squares, one every 2 seconds. Print it. Wait 15 seconds, kill the browser's processes
+  with SIGKILL, as a crash would, and open the page again.
+- Right: her 100 squares, which do come back if the browser is closed properly. README.md says that
+  the design is kept in the browser, and mazes that are kept just before a kill do outlast it.
+- Seen: the fish. Her picture isn't on the board or among the earlier pictures, Undo is disabled,
+  and nothing says that it's gone. So she can't print that maze or its answer again.
+- In other runs, painting a square at a time, 6 of 40 came back, and 68 of 90. The 40 were tried
+  with the kill 2 seconds after the last stroke, and 20.
+
+**6. On a phone, pinching to zoom in on the pink dot draws with it, and doesn't zoom.**
+
+- Input: at 390 by 844, choose the cat and *Fine*. On Solve, press Hint 25 times. Put a finger 25
+  pixels to each side of the dot, both at once, and spread each by 60 pixels.
+- Right: the maze grows and the trail stays, as happens when the fingers start 60 pixels to each
+  side. A Fine cell is 4 pixels wide there, so she has to zoom, and the dot is where she's looking.
+- Seen: the maze stays 358 pixels wide, and the dot moves three cells. It's the same from 35 pixels
+  to each side, and a close pinch at *Roomy* does it too.
+
+**7. On a phone held sideways, the maze doesn't fit, and can't be made to.**
+
+- Input: at 844 by 390, choose the cat and go to Solve. Swipe up on the maze, away from the dot.
+  Then scroll down by the margin, and press Hint.
+- Right: she can see the whole maze, as she can upright or at 1280 by 600. The point of solving it
+  is to see the picture.
+- Seen: the maze is 640 pixels high, so the exit and the bottom of the picture are out of sight.
+  *Zoom out* and *Show all* are disabled, and the swipe moves nothing. Hint moves a dot that's
+  far above the screen. At 667 by 375, the margins that she can scroll by are 16 pixels wide.
+- A narrow, short window has the same trouble. At 853 by 480, which is 1280 by 720 zoomed to 150%,
+  solving the cat by the arrow keys left the dot out of sight after 79 of the 342 presses.
+
+**8. A heading in Hebrew has its last mark at the wrong end.**
+
+- Input: on Print, type the heading `שלום, דני!`.
+- Right: the "!" is at the left, where that sentence ends.
+- Seen: it's at the right, before the first word, in the preview of both sheets.
+
+### For the owner to decide
+
+- **Trying to zoom or scroll on the board paints on it.** README.md says that every drag there is a
+  stroke. At 390 by 844, a pinch added five squares to the cat, which makes another maze. Held
+  sideways, the board is 576 pixels high in a screen of 390, so she has to scroll, and a swipe on it
+  did the same. Undo mends it if she notices.
+
+### Tried, with nothing found
+
+- **Solving to the end.** The six pictures at *Roomy* and one at *Fine*, by the arrow keys, and by an
+  unsteady mouse that skips every other cell.
+- **The shelf after a crash.** Opening it by way of a link, in three tabs at once, with a Keep
+  straight away, and after a second crash. No maze was lost, and no number was used again.
+- **Links.** Going from a link to *Make your own*, Back and Forward, while another tab draws and
+  keeps. The page in a folder, and a link with more parameters after it.
+- **Printing a booklet with the usual heading.** Landscape, seven sizes of paper from 4 by 6 inches
+  to A3, four scales from 50 to 200%, the browser's header and footer, dark mode, large fonts, and
+  with the notice about full storage showing. Each had the right number of pages.
+- **The keyboard.** Holding Enter on Remove, the focus after it, Caps Lock, and typing into the
+  middle of a heading with an input method. Also double clicks on Solve, *Back to the shelf* and
+  *Got it*, and mazes numbered past 999.
+- **Speed.** Five Fine designs, from one square to a full board, brushed all over. The slowest
+  shuffle, of a checkerboard, took 280 ms.
