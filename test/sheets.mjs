@@ -2,47 +2,16 @@
 // Prints the built page to a PDF, and looks at what's on each sheet.
 import assert from "node:assert/strict";
 import { isDeepStrictEqual } from "node:util";
-import { inflateSync } from "node:zlib";
 import { withTab } from "./support/chromium.mjs";
+import { papers, print } from "./support/pdf.mjs";
 
-// In inches. Both mazes would fit on the long one, so only the page break keeps them apart there.
-const papers = { a4: [8.27, 11.69], letter: [8.5, 11], a5: [5.83, 8.27], long: [8.5, 30] };
-
-// The colors of the route and of the two arrows, from site/style.css.
-const colors = { route: "ff9a57", entrance: "157f55", exit: "2f62d8" };
 const maze = ["entrance", "exit"];
 const answer = ["route", "entrance", "exit"];
 const answers = (count) => Array(count).fill(answer).flat();
 
-// The drawing commands of each page.
-function pagesOf(pdf) {
-  const text = pdf.toString("latin1");
-  return [...text.matchAll(/\/Type \/Page\b.*?\/Contents (\d+) 0 R/gs)].map(([, id]) => {
-    const start = text.indexOf("stream\n", text.indexOf(`\n${id} 0 obj`)) + "stream\n".length;
-    return inflateSync(pdf.subarray(start, text.indexOf("endstream", start))).toString("latin1");
-  });
-}
-
-// In the order that they're drawn. A route is a line and then a picture, and is only listed once.
-function thingsOn(page) {
-  const hex = (share) => Math.round(share * 255).toString(16).padStart(2, "0");
-  return [...page.matchAll(/([\d.]+) ([\d.]+) ([\d.]+) rg/gi)]
-    .map((color) => color.slice(1).map(hex).join(""))
-    .flatMap((used) => Object.keys(colors).filter((thing) => colors[thing] === used))
-    .filter((thing, i, things) => thing !== things[i - 1]);
-}
-
-// As the codes of their glyphs.
-const lettersOn = (page) => page.match(/<\w+> Tj/g).join();
-
-async function print(tab, [paperWidth, paperHeight]) {
-  const { data } = await tab.send("Page.printToPDF", { paperWidth, paperHeight });
-  return pagesOf(Buffer.from(data, "base64"));
-}
-
 async function expectSheets(tab, expected, when, sizes = papers) {
   for (const [paper, size] of Object.entries(sizes)) {
-    const sheets = (await print(tab, size)).map(thingsOn);
+    const sheets = (await print(tab, size)).map((page) => page.things);
     assert.deepEqual({ when, paper, sheets }, { when, paper, sheets: expected });
   }
 }
@@ -57,10 +26,10 @@ async function expectBothSides(tab, { button, pageCount, spacerAt }) {
     const pages = await print(tab, papers[paper]);
     await tab.click("Both sides of the paper");
     assert.deepEqual([paper, said, pages.length], [paper, button, pageCount]);
-    if (spacerAt !== undefined) assert.deepEqual(pages.splice(spacerAt, 1).map(thingsOn), [[]]);
+    if (spacerAt !== undefined) assert.deepEqual(pages.splice(spacerAt, 1)[0].things, []);
 
     // A PDF's coordinates count from the top of the first page, so the spacer shifts those after it.
-    const drawn = (page, i) => i >= spacerAt ? [thingsOn(page), lettersOn(page)] : page;
+    const drawn = (page, i) => i >= spacerAt ? [page.things, page.letters] : page.commands;
     const areSame = isDeepStrictEqual(pages.map(drawn), oneSided.map(drawn));
     assert.ok(areSame, `${button}: the box changed a page on ${paper}`);
   }

@@ -1,0 +1,61 @@
+#!/usr/bin/env node
+// Prints at the scales and margins that the printer's dialog offers. A page that ran over would
+// move every later one to the wrong side of the paper.
+import assert from "node:assert/strict";
+import { withTab } from "./support/chromium.mjs";
+import { lettersOf, papers, print } from "./support/pdf.mjs";
+
+const usualHeading = "What’s hiding in this maze?";
+const welcome = "WELCOME HOME GRANDMA AND GRANDPA, FROM EMMA AND WILLIAM";
+const widest = "W".repeat(60);
+const instructions =
+  "Go in at one arrow and find your way out at the other. Color in your path, and a picture appears.";
+
+const doors = ["entrance", "exit"];
+const page = (things, ...words) => ({ things, letters: lettersOf(words.join("")) });
+const mazePage = (heading, mark = "") => page(doors, heading, instructions, mark, "I found");
+const answerPage = (heading) => page(["route", ...doors], "The answer", heading);
+const answersPage = (numbers) => page(
+  numbers.flatMap(() => ["route", ...doors]),
+  "The answers",
+  ...numbers.map((number) => `Answer ${number}`),
+);
+
+async function typeHeading(tab, selector, text) {
+  await tab.see(selector);
+  await tab.run((field) => document.querySelector(field).select(), selector);
+  await tab.send("Input.insertText", { text });
+}
+
+async function expectPages(tab, paper, settings, expected) {
+  const printed = await print(tab, papers[paper], settings);
+  const pages = printed.map(({ things, letters }) => ({ things, letters }));
+  assert.deepEqual({ paper, settings, pages }, { paper, settings, pages: expected });
+}
+
+await withTab(process.env.SITE, async (tab) => {
+  await tab.visit("/");
+  for (const label of ["Cat", "Keep", "Fish", "Keep", "Print"]) await tab.click(label);
+  for (const paper of ["letter", "a4"]) {
+    const [maze, answer] = await print(tab, papers[paper]);
+    assert.deepEqual([maze, answer].map(({ mazeWidth }) => Math.round(mazeWidth)), [186, 186]);
+  }
+
+  await typeHeading(tab, "main input[maxlength]", welcome);
+  await expectPages(tab, "letter", { scale: 1.05 }, [mazePage(welcome), answerPage(welcome)]);
+
+  for (const label of ["Shelf", "Maze 1", "Maze 2", "Both sides"]) await tab.click(label);
+  const said = await tab.run(() => document.querySelector("#booklet button").textContent);
+  assert.equal(said, "Print two sheets");
+  const scales = [0.5, 1, 1.05, 1.25, 2].map((scale) => ({ scale }));
+  for (const heading of [welcome, widest]) {
+    await typeHeading(tab, "#maze-1 input[maxlength]", heading);
+    const pages =
+      [mazePage(heading, "Maze 1"), mazePage(usualHeading, "Maze 2"), answersPage([1, 2])];
+    for (const paper of ["letter", "a4"]) {
+      for (const settings of [...scales, { margin: "0.75in" }, { margin: "1in" }]) {
+        await expectPages(tab, paper, settings, pages);
+      }
+    }
+  }
+});
