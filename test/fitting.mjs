@@ -15,6 +15,7 @@ const doors = ["entrance", "exit"];
 const page = (things, ...words) => ({ things, letters: lettersOf(words.join("")) });
 const mazePage = (heading, mark = "") => page(doors, heading, instructions, mark, "I found");
 const answerPage = (heading) => page(["route", ...doors], "The answer", heading);
+const spacerPage = page([], "The answers start on the next sheet.");
 const answersPage = (numbers) => page(
   numbers.flatMap(() => ["route", ...doors]),
   "The answers",
@@ -31,6 +32,10 @@ async function expectPages(tab, paper, settings, expected) {
   const printed = await print(tab, papers[paper], settings);
   const pages = printed.map(({ things, letters }) => ({ things, letters }));
   assert.deepEqual({ paper, settings, pages }, { paper, settings, pages: expected });
+
+  // A page mustn't fit by squeezing its maze away. The smallest is a booklet's answer at 50%.
+  const squeezed = printed.filter(({ things, mazeWidth }) => things.length > 0 && mazeWidth < 45);
+  assert.deepEqual({ paper, settings, squeezed }, { paper, settings, squeezed: [] });
 }
 
 await withTab(process.env.SITE, async (tab) => {
@@ -58,4 +63,46 @@ await withTab(process.env.SITE, async (tab) => {
       }
     }
   }
+});
+
+// The ends of both ranges, and then a spread of what's between. The sides can have narrower margins
+// than the top and the bottom, which makes a page wide and short.
+const extremes = [0.5, 1, 2].flatMap((scale) =>
+  ["0", "1in", "1in 0", "0 1in"].map((margin) => ({ scale, margin })));
+const spread = (i, step) => i * step % 101 / 100;
+const between = Array.from({ length: 16 }, (_, i) => ({
+  scale: 0.55 + 1.4 * spread(i, 19),
+  margin: [23, 37, 53, 71].map((step) => `${spread(i + 1, step)}in`).join(" "),
+}));
+
+// Every kind of page has all that belongs on it, and the next page starts on the next side.
+await withTab(process.env.SITE, async (tab) => {
+  async function expectAtEverySetting(pages) {
+    for (const paper of ["letter", "a4", "a5"]) {
+      for (const settings of extremes) await expectPages(tab, paper, settings, pages);
+    }
+
+    for (const [i, settings] of between.entries()) {
+      await expectPages(tab, ["letter", "a4"][i % 2], settings, pages);
+    }
+  }
+
+  await tab.visit("/");
+  for (const label of ["Cat", "Keep", "Fish", "Keep", "Rocket", "Keep", "Print"]) {
+    await tab.click(label);
+  }
+
+  await typeHeading(tab, "main input[maxlength]", widest);
+  await expectAtEverySetting([mazePage(widest), answerPage(widest)]);
+
+  await tab.click("Shelf");
+  await typeHeading(tab, "#maze-1 input[maxlength]", widest);
+  await typeHeading(tab, "#maze-3 input[maxlength]", welcome);
+  for (const label of ["Tick all", "Both sides"]) await tab.click(label);
+  const mazes = [widest, usualHeading, welcome].map((text, i) => mazePage(text, `Maze ${i + 1}`));
+  await expectAtEverySetting([...mazes, spacerPage, answersPage([1, 2, 3])]);
+
+  // The last page is the only one here, so it's also the one that could leave an empty side.
+  await tab.click("Solve Maze 1");
+  await expectAtEverySetting([mazes[0]]);
 });
