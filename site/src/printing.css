@@ -115,20 +115,24 @@ form h2 { font-size: 1.6rem; }
 @media print {
   #printout { display: block; }
 
-  /* This fits within the margins of both A4 and Letter. */
+  /* The millimeters suit both A4 and Letter. 100% and 100vh are what's left of the paper, at the
+     scale and the margins that are chosen in the printer's dialog. */
   .paper {
     display: flex;
     flex-direction: column;
     width: min(100%, 186mm);
-    max-height: 250mm;
+    max-height: min(100vh, 250mm);
     margin-inline: auto;
     break-inside: avoid;
   }
 
   .paper p { width: 100%; }
 
-  /* The maze gives way to a long heading, which would otherwise push the last line off the sheet. */
+  /* The maze gives way to a long heading or a short page, so that nothing runs onto the next. */
   .paper :global(.maze) { min-height: 0; }
+
+  /* Four answers can't give way like that. They're always under 5 high to 4 wide. */
+  .paper.answers { max-width: 80vh; }
 
   .paper + .paper { break-before: page; }
 }
