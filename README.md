@@ -22,13 +22,6 @@ long as their tab is open, even through a reload. Undo's history and the mazes' 
     stet prove
     stet release         # writes the site to site/dist
 
-## A question for the owner
-
-**May answers go on the back of a maze?** On both sides of the paper, an odd number of mazes would
-put the first answers on the back of the last maze. No sheet may have both, so that back is left
-without a maze or an answer, and the answers start on a new sheet. It costs one sheet at most: one
-maze and its answer take two sheets, as they do with the box off.
-
 ## The rules
 
 1. There's exactly one route from the entrance to the exit.
@@ -43,6 +36,8 @@ Every maze that's shown or printed keeps those four. These must always hold too:
   answer is that maze's route, and only Remove takes it off the shelf.
 - No sheet has both a maze to solve and an answer, even on opposite sides.
 - The booklet's button counts the sheets that the printer uses.
+- Each page fits one side of the paper, with its whole heading, maze and last line, at scales from 50
+  to 200% and margins up to an inch. The maze shrinks if it has to.
 - *Both sides of the paper* changes no maze, and leaves out no maze or answer.
 - Saved designs and shared links keep their mazes. They hold no walls, so the generator mustn't
   change.
@@ -109,6 +104,8 @@ numbers are only tested.
 - That the maze and its answer each get one sheet, and that the maze's has none of the route on it.
   test/sheets.mjs prints PDFs on four sizes of paper. It prints booklets too, and one of forty fine
   mazes on Letter.
+- That each page fits one side. test/fitting.mjs prints each kind of page on Letter, A4 and A5, across
+  those scales and margins, under headings of up to 60 Ws.
 - That the printer gets the pages that the button counted. On A4 and Letter, test/sheets.mjs prints
   booklets with *Both sides of the paper* on and off, and compares them page by page. No real printer
   has been tried.
@@ -153,7 +150,7 @@ numbers are only tested.
 
 ## Choices that the brief left open
 
-The owner has settled the first four.
+The owner has settled the first seven.
 
 - **The disguise stays as it is.** Bold shapes are hard to make out, though their outline is 80 to
   90% wall, where the rest of the maze is just under half. At *Roomy*, a stroke that's one square
@@ -163,6 +160,11 @@ The owner has settled the first four.
 - **One piece may have a link.** Some shapes can't be filled without one. At *Roomy*, about 1 thin
   scribble in 5 gets a link of a few cells, which the board shows.
 - **A link's length has no limit.** The check only limits its width.
+- **Answers never go on a maze's back.** On both sides of the paper, the back of an odd last maze is
+  left without one, and the answers start on a new sheet.
+- **Every drag on the board is a stroke,** even a pinch or a swipe that was meant to scroll.
+- **A saved design that can't be read gives the cat.** It's set aside in the browser's storage, as
+  `design.unread`.
 - The outer ring of the board is a frame for the doors, and takes no paint. That leaves the route a
   way round any picture.
 - A link is one cell wide, or two where the route has to go out and back. To change a link, shuffle,
@@ -171,8 +173,6 @@ The owner has settled the first four.
   another screen ends it, and keeps what was drawn.
 - A shared link holds the design and not the walls, so a change to the generator would hide the same
   picture in another maze. A link has its own trail, so it opens unsolved even for its maker.
-- A saved design that can't be read gives the cat, and is set aside in the browser's storage, as
-  `design.unread`.
 - The shelf saves each maze's passages beside its design, and checks them again before it shows
   them. So it needs no generator, though Open and a copied link still do. Forty fine mazes take about
   270 KB. On a desktop the shelf then opens in about 30 ms, or 130 ms if they're all ticked.
