@@ -110,3 +110,35 @@ test "wherever a kept maze is printed, its number is apart from the sentence, an
     tab.set_printing(false)
   }
 }
+
+const one_sided_advice = "Choose one-sided printing in the printer’s own dialog, or an answer may come out on the back of a maze."
+
+test "on Print, the maze with its answer asks for one-sided printing, whatever the booklet's box says" {
+  tab = open_tab("/")
+  keep_pictures(tab, ["Cat"])
+  if each(false, true) {
+    for step in ["Shelf", "Both sides of the paper"] { tab.click(step) }
+  }
+
+  tab.click("Print")
+  for choice in ["Just the maze", "Just the answer"] {
+    tab.click("The maze and its answer")
+    expect tab.is_visible(one_sided_advice)
+    tab.click(choice)
+    expect not tab.screen().contains("-sided")
+  }
+}
+
+test "a booklet with its answers asks for one-sided printing until the box is on, but not on paper" {
+  tab = open_tab("/")
+  keep_pictures(tab, ["Cat"])
+  for step in ["Shelf", "Maze 1"] { tab.click(step) }
+  expect tab.is_visible(one_sided_advice)
+  tab.set_printing(true)
+  expect tab.count(css("#printout .paper")) == 2 and not tab.screen().contains("-sided")
+  tab.set_printing(false)
+  tab.click("Just the mazes")
+  expect not tab.screen().contains("-sided")
+  for step in ["Mazes and answers", "Both sides of the paper"] { tab.click(step) }
+  expect tab.screen().contains("two-sided") and not tab.screen().contains("one-sided")
+}
