@@ -1,4 +1,4 @@
-import test_tabs { css, open_tab, wait }
+import test_tabs { BrowserTab, css, open_tab, wait }
 import ./hands { keep_pictures }
 import ./reading { cells_drawn, maze_drawn }
 
@@ -141,4 +141,46 @@ test "a booklet with its answers asks for one-sided printing until the box is on
   expect not tab.screen().contains("-sided")
   for step in ["Mazes and answers", "Both sides of the paper"] { tab.click(step) }
   expect tab.screen().contains("two-sided") and not tab.screen().contains("one-sided")
+}
+
+// Sets the printer as the screen says. If it says nothing, the printer may have been left either
+// way.
+fn expect_safe_to_print(tab: BrowserTab) {
+  said = tab.screen()
+  counted = tab.texts(css("main form button:enabled")).first()
+  (is_one_sided, is_two_sided) = (said.contains("one-sided"), said.contains("two-sided"))
+  is_advised = is_one_sided or is_two_sided
+  if counted is none and not is_advised { return }
+  expect not (is_one_sided and is_two_sided)
+
+  printed = List.filled_by(
+    tab.count(css("#printout .paper")),
+    i => tab.attribute(css("#printout .paper:nth-child({i + 1})"), "class") else "",
+  )
+  sheets = printed.chunks(if is_one_sided { 1 } else { 2 }).map(sides => sides.join(" "))
+  expect not sheets.any(sheet => sheet.contains("question") and sheet.contains("answer"))
+  if is_advised and counted is some(label) {
+    expect label.starts_with("Print {["one", "two", "three", "four"][sheets.size - 1]} sheet")
+  }
+}
+
+test "with the printer set as the page says, no sheet has a maze and an answer, and they're counted" {
+  set_time_limit(120s)
+  tab = open_tab("/")
+  keep_pictures(tab, ["Cat", "Fish", "Rocket"])
+  tab.click("Shelf")
+  if each(false, true) { tab.click("Both sides of the paper") }
+  for ticked in 0..=3 {
+    if ticked > 0 { tab.click("Maze {ticked}") }
+    for choice in Pages.all {
+      tab.click(choice.booklet_label)
+      expect_safe_to_print(tab)
+    }
+  }
+
+  tab.click("Print")
+  for choice in Pages.all {
+    tab.click(choice.label)
+    expect_safe_to_print(tab)
+  }
 }
