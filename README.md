@@ -8,7 +8,8 @@ written in Stet. Stet's pages are experimental, and this one has only been tried
   and out, and pink for links. Brush *Harder* over any area for more twists and wrong turns. The
   maze is 40 cells across, or 80 with *Fine*. Press `?` for the keys.
 - **Solve.** Trace it with a mouse, a finger or the arrow keys, or copy a link that opens it unsolved.
-- **Print.** The maze and its answer come out on separate sheets.
+- **Print.** The maze and its answer each get a page. A line by the button says to choose one-sided
+  printing, which keeps them on separate sheets.
 - **Shelf.** *Keep*, on Draw, puts a maze here under a number. Open it, solve it, or tick several and
   print them as a booklet, on one side of the paper or both. Below are the last five pictures that
   were replaced on the board.
@@ -34,8 +35,8 @@ Every maze that's shown or printed keeps those four. These must always hold too:
 
 - A number always means the same maze, wall for wall: the one in the preview when she kept it. Its
   answer is that maze's route, and only Remove takes it off the shelf.
-- No sheet has both a maze to solve and an answer, even on opposite sides.
-- The booklet's button counts the sheets that the printer uses.
+- With the printer set as the page says, no sheet has both a maze to solve and an answer, even on
+  opposite sides, and the button counts the sheets.
 - Each page fits one side of the paper, with its whole heading, maze and last line, at scales from 50
   to 200% and margins up to an inch. The maze shrinks if it has to.
 - *Both sides of the paper* changes no maze, and leaves out no maze or answer.
@@ -76,16 +77,16 @@ It's also proved that:
 - A booklet has the chosen mazes in order, and then their answers in the same order, four to a page.
 - *Both sides of the paper* keeps those pages, two to a sheet. It adds one page, and only where an odd
   number of mazes is followed by answers.
-- No sheet of a booklet has a maze on one side and an answer on the other. That takes for granted
-  that each page fits on one side, and that the printer is set to two-sided only when the box is on.
-  Otherwise an answer can land on the back of a maze, as it can from the Print screen (REVIEWS.md).
+- No sheet of a booklet has a maze on one side and an answer on the other. That holds with the printer
+  set as the booklet asks, and with either setting if it asks for none. It takes for granted that each
+  page fits on one side. That, and what the Print screen asks for, are only tested.
 - Remove only acts after a yes to a question. That it takes the maze that was asked about, and that
   nothing else takes one off the shelf, are only tested.
 - The check never crashes, however bad a maze it's given. The rest is proved of code that doesn't
   crash or hang.
 
 The proofs stop short of the screen, the paper and the browser's storage. Drawing the mazes, turning
-the ticks into a booklet, showing its count of sheets, and saving and loading the shelf and its used
+the ticks into a booklet, showing its count of sheets and its line, and saving and loading the shelf and its used
 numbers are only tested.
 
 **Only tested:**
@@ -141,8 +142,10 @@ numbers are only tested.
   page. A maze that fails its check is left out with its answer, and the screen says which.
 - ***Both sides of the paper*** is off at first, and each page is then a sheet. When it's on, the
   pages go front, back, front, back, and the answers start on a front. The preview shows each sheet's
-  two sides together, with labels that aren't printed. A line by the button says to choose two-sided
-  printing in the printer's dialog. The box is for the booklet alone.
+  two sides together, with labels that aren't printed. The box is for the booklet alone.
+- **A line by the booklet's button** says what to choose in the printer's dialog: two-sided if the box
+  is on, and one-sided if it's off and there are both mazes and answers. It isn't printed. An empty
+  booklet has no line, since the browser's Print may then give the board's maze and its answer.
 - **A kept maze's number** is printed apart from "I found", and takes no room from the maze.
 - **The browser's Print** gives the booklet on Shelf, if anything is ticked, and a kept maze's sheet
   alone while it's being solved. Otherwise it gives the board's sheets.

@@ -39,6 +39,7 @@ live booklet =
 
 pub live sides = @booklet.sides(@is_two_sided)
 pub live sheets = sheets_for(@sides, @is_two_sided)
+pub live printer_setting = @booklet.setting_needed(@is_two_sided)
 
 pub fn tick(number: Int, is_ticked: Bool) {
   if is_ticked { @ticks.add(number) } else { @ticks.swap_remove(number) }

@@ -1,22 +1,10 @@
 // The part of the shelf's screen that sets up the booklet, and the booklet's sheets.
-import icons { Icon }
 import ./binding
 import ./keeping
-import ./printing { AnswerSheet, BareSheet, MazeSheet, Pages, Proofs, SpacerSheet }
+import ./printing { AnswerSheet, BareSheet, MazeSheet, Pages, PrintButton, Proofs, SpacerSheet }
 import ./rules/booklet { Side }
 
-const count_words: List<Text> = ["two", "three", "four", "five", "six", "seven", "eight", "nine"]
-
-table print_label(sheet_count: Int) -> Text {
-  0     => "Print the booklet"
-  1     => "Print one sheet"
-  2..=9 => "Print {count_words[sheet_count - 2]} sheets"
-  else  => "Print {sheet_count} sheets"
-}
-
 pub view BookletPanel() {
-  live count = binding.sheets.size
-
   <section id="booklet" aria-label="The booklet">
     <form id="booklet-form" tabindex="-1" on.submit={Window.print()}>
       <h2>"The booklet"</h2>
@@ -42,19 +30,7 @@ pub view BookletPanel() {
         />
         "Both sides of the paper"
       </label>
-      <button
-        class="primary"
-        disabled={@count == 0}
-        aria-describedby={if binding.is_two_sided { "two-sided-advice" } else { none }}
-      >
-        <Icon name={icons.printer}/>
-        {print_label(@count)}
-      </button>
-      if binding.is_two_sided {
-        <p id="two-sided-advice">
-          "Choose two-sided printing in the printer’s own dialog. This page can’t do that for you."
-        </p>
-      }
+      <PrintButton sheet_count={binding.sheets.size} setting={binding.printer_setting}/>
       if binding.ticked.is_empty() { <p class="muted">"Tick the mazes that you want in it."</p> }
       for number in binding.left_out {
         <p class="trouble" role="alert">

@@ -2,6 +2,7 @@
 import icons { Icon }
 import storage
 import ./maze_art { MazeArt }
+import ./rules/booklet { PrinterSetting }
 import ./rules/puzzle { Puzzle }
 
 pub const usual_heading = "What’s hiding in this maze?"
@@ -45,13 +46,40 @@ pub view PrintScreen(puzzle: Puzzle) {
           </label>
         }
       </fieldset>
-      <button class="primary">
-        <Icon name={icons.printer}/>
-        if @pages == :both { "Print two sheets" } else { "Print one sheet" }
-      </button>
+      <PrintButton
+        sheet_count={if @pages == :both { 2 } else { 1 }}
+        setting={if @pages == :both { :one_sided } else { none }}
+      />
     </form>
     <Proofs><Sheets puzzle={puzzle} title={@heading} shown={@pages}/></Proofs>
   </div>
+}
+
+const count_words: List<Text> = ["two", "three", "four", "five", "six", "seven", "eight", "nine"]
+
+table print_label(sheet_count: Int) -> Text {
+  0     => "Print the booklet"
+  1     => "Print one sheet"
+  2..=9 => "Print {count_words[sheet_count - 2]} sheets"
+  else  => "Print {sheet_count} sheets"
+}
+
+table advice_for(setting: PrinterSetting) -> Str {
+  :one_sided => "Choose one-sided printing in the printer’s own dialog, or an answer may come out on the back of a maze."
+  :two_sided => "Choose two-sided printing in the printer’s own dialog. This page can’t do that for you."
+}
+
+// It submits its form. `setting` is none if it does no harm to leave the printer as it is.
+pub view PrintButton(sheet_count: Int, setting: PrinterSetting?) {
+  <button
+    class="primary"
+    disabled={sheet_count == 0}
+    aria-describedby={if setting is none { none } else { "printer-advice" }}
+  >
+    <Icon name={icons.printer}/>
+    {print_label(sheet_count)}
+  </button>
+  if setting is some(needed) { <p id="printer-advice">{advice_for(needed)}</p> }
 }
 
 pub view HeadingField(typed: Str, on.retype: Text, ...input) {

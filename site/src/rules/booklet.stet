@@ -60,6 +60,18 @@ pub fn sheets_for(sides: [Side], is_two_sided: Bool) -> List<Sheet> {
   sheets
 }
 
+pub type PrinterSetting = one_sided | two_sided
+
+// What she has to choose in the printer's dialog, since the page can't see the printer.
+pub fn Booklet.setting_needed(self, is_two_sided: Bool) -> PrinterSetting? {
+  // It's the setting that the sheets were counted for.
+  claim if result is some(needed) { (needed == :two_sided) == is_two_sided }
+
+  if @mazes.is_empty() and @answers.is_empty() { return none }
+  if is_two_sided { return :two_sided }
+  if @mazes.is_empty() or @answers.is_empty() { none } else { :one_sided }
+}
+
 // Whoever is handed a maze can't turn it over and find an answer, and a spacer is never a front.
 pub proof fn no_sheet_has_a_maze_and_an_answer(booklet: Booklet, is_two_sided: Bool) {
   claim every sheet in sheets_for(booklet.sides(is_two_sided), is_two_sided) {
@@ -67,6 +79,20 @@ pub proof fn no_sheet_has_a_maze_and_an_answer(booklet: Booklet, is_two_sided: B
       :maze(_) => sheet.back is not some(:answers(_))
       :answers(_) => sheet.back is not some(:maze(_))
       :spacer => false
+    }
+  }
+}
+
+// If she's asked for no setting, the printer may have been left either way.
+pub proof fn the_setting_keeps_answers_off_the_mazes(
+  booklet: Booklet,
+  is_two_sided: Bool,
+  printer: PrinterSetting,
+) {
+  claim if (booklet.setting_needed(is_two_sided) else printer) == printer {
+    every sheet in sheets_for(booklet.sides(is_two_sided), printer == :two_sided) {
+      not (sheet.front is :maze(_) and sheet.back is some(:answers(_)))
+        and not (sheet.front is :answers(_) and sheet.back is some(:maze(_)))
     }
   }
 }
