@@ -72,3 +72,15 @@ test "each maze's trail, and the heading, are as they were left each time the pa
     }
   }
 }
+
+test "a reload on Solve keeps the screen and the trail, and the arrow keys go on from there" {
+  tab = open_tab("/")
+  for step in ["Solve", "Hint", "Hint", "Hint"] { tab.click(step) }
+  trail = cells_drawn(tab, "#game .trail")
+  tab.reload()
+  expect tab.count(css("#board, #preview")) == 0 and cells_drawn(tab, "#game .trail") == trail
+  expect tab.is_focused(css("#game"))
+  tab.click("Draw")
+  tab.reload()
+  expect tab.is_visible("Your picture")
+}

@@ -61,3 +61,36 @@ test "a kept maze that fails its check says so, and isn't shown or printed" {
   expect tab.has_text(css("main [role=alert]"), "Maze 1 fails its check")
   expect tab.count(css(".maze")) == 0 and tab.is_focused("Back to the shelf")
 }
+
+test "a reload goes back to the kept maze with its trail, or to the shelf once she has left it" {
+  tab = open_tab("/")
+  walls = maze_drawn(tab, "#preview")
+  keep_pictures(tab, ["Cat"])
+  tab.click("Fish")
+  fish = painted(tab)
+  for step in ["Shelf", "Solve Maze 1", "Hint", "Hint", "Hint"] { tab.click(step) }
+  trail = cells_drawn(tab, "#game .trail")
+  tab.reload()
+  expect tab.count(css("#board, #preview")) == 0 and tab.texts(css("main header h2")) == ["Maze 1"]
+  expect maze_drawn(tab, "#game") == walls and cells_drawn(tab, "#game .trail") == trail
+  expect tab.count(css("#printout .paper")) == 1 and maze_drawn(tab, "#printout") == walls
+  expect painted(open_tab("/")) == fish
+
+  tab.click("Back to the shelf")
+  tab.reload()
+  expect tab.is_visible("Your shelf")
+}
+
+test "a reload shows the shelf if the maze has been removed, whether or not this tab heard" {
+  tab = open_tab("/")
+  keep_pictures(tab, ["Cat"])
+  for step in ["Shelf", "Solve Maze 1"] { tab.click(step) }
+  if each(true, false) {
+    remove_maze(open_tab("/"), 1)
+  } else {
+    tab.store(:unsent, "shelf/1", none, is_heard: false)
+  }
+
+  tab.reload()
+  expect tab.is_visible("Your shelf")
+}
