@@ -1,7 +1,7 @@
 import random
-import test_tabs { css, open_tab }
+import test_tabs { BrowserTab, css, open_tab }
 import ./hands { keep_pictures }
-import ./reading { cells_drawn }
+import ./reading { Spot, cells_drawn }
 import ./rules/code
 import ./rules/pictures { Picture }
 
@@ -81,6 +81,56 @@ test "a reload on Solve keeps the screen and the trail, and the arrow keys go on
   expect tab.count(css("#board, #preview")) == 0 and cells_drawn(tab, "#game .trail") == trail
   expect tab.is_focused(css("#game"))
   tab.click("Draw")
+  tab.reload()
+  expect tab.is_visible("Your picture")
+}
+
+// The ways to each screen, from any of the maker's.
+const walks: List<List<Text>> = [
+  ["Draw"],
+  ["Solve"],
+  ["Solve", "Hint"],
+  ["Print"],
+  ["Shelf"],
+  ["Shelf", "Solve Maze 1", "Hint"],
+  ["Shelf", "Solve Maze 2"],
+  ["Shelf", "Solve Maze 2", "Back to the shelf"],
+  ["Shelf", "Open Maze 1"],
+  ["Draw", "Clear", "Solve", "Paint a picture", "Fish"],
+]
+
+// All that a tab shows and would print, with the trail in its maze.
+fn view_of(tab: BrowserTab) -> (Text, Int, List<Spot>) {
+  trail = if tab.count(css("#game")) > 0 { cells_drawn(tab, "#game .trail") } else { [] }
+  (tab.texts(css("main :is(h2, h3)")).join(", "), tab.count(css("#printout .paper")), trail)
+}
+
+test "wherever two tabs have gone, a reload changes neither's screen, and never passes by Draw" {
+  set_time_limit(120s)
+  var steps = walks.flat_map(walk => [(0, walk), (1, walk)])
+  var rng = random.new(each(0..2))
+  rng.shuffle(edit steps)
+  tabs = [open_tab("/"), open_tab("/")]
+  keep_pictures(tabs[0], ["Cat", "Fish"])
+  for (moved, walk) in steps {
+    for label in walk { tabs[moved].click(label) }
+    for tab in tabs {
+      (before, was_drawing) = (view_of(tab), tab.is_visible("Your picture"))
+      always(() => was_drawing or tab.count(css("#board, #preview")) == 0, () => tab.reload())
+      expect view_of(tab) == before
+    }
+  }
+}
+
+test "a new tab and Make your own start on Draw, wherever she was before" {
+  tab = open_tab("/")
+  keep_pictures(tab, ["Cat", "Fish"])
+  for label in each(walks[1], walks[3], walks[4], walks[5]) { tab.click(label) }
+  expect open_tab("/").is_visible("Your picture")
+  tab.visit("/?maze={code.encode(Picture.rocket.design())}")
+  tab.reload()
+  tab.click("Make your own")
+  expect tab.is_visible("Your picture")
   tab.reload()
   expect tab.is_visible("Your picture")
 }
