@@ -15,8 +15,10 @@ written in Stet. Stet's pages are experimental, and this one has only been tried
   were replaced on the board.
 
 The design, the shelf, the earlier pictures and *Both sides of the paper* are kept in the browser,
-and are the same in every tab. The heading on Print, and the trail in each maze, are kept for as
-long as their tab is open, even through a reload. Undo's history and the mazes' ticks aren't.
+and are the same in every tab. The heading on Print, the trail in each maze, and the screen or the
+kept maze that's showing are kept for as long as their tab is open, even through a reload. Undo's
+history and the mazes' ticks aren't. If a kept maze has been removed, a reload shows Shelf. A new tab,
+and *Make your own*, start on Draw.
 
     stet run --watch     # serves it at http://127.0.0.1:8080
     stet test --scripts  # needs Node 22.15 or later, and Chromium
@@ -114,6 +116,7 @@ numbers are only tested.
   number.
 - That the shelf and the booklet show the walls that the preview had, and the route through them.
 - Which pictures are listed as earlier ones, and what happens when storage is full or damaged.
+- That a reload returns each tab to its screen, and never shows Draw on the way.
 - That tabs don't undo each other, and that both lists outlast the browser. test/shelf.mjs has two
   real tabs press Keep at the same moment, and then closes Chromium and opens it again.
 - What the page does with a maze that fails. Page tests propose bad ones. If the generator itself
@@ -209,7 +212,7 @@ The shelf's rules are beside those, in plan.stet, shelf.stet, earlier.stet and b
 The views are in site/src, and studio.stet has the design that's being edited. building.stet
 asks for each maze through a port, so that a test can propose a bad one. keeping.stet saves the
 shelf, remembering.stet saves the earlier pictures, and binding.stet has the ticks and the
-booklet's settings.
+booklet's settings. place.stet saves which screen a tab is on.
 
 The page uses Stet's look, icons, tabs, dialog, toasts, tooltips, shortcuts, extra/undo and
 extra/zoomable. The drawing board isn't zoomable, since every drag there is a stroke. It doesn't use

@@ -1,4 +1,5 @@
 import icons { Icon }
+import page
 import site
 import widgets/dialog
 import widgets/tabs
@@ -11,6 +12,7 @@ import ./draw { DrawScreen }
 import ./keeping
 import ./kept_game { KeptGame, KeptPrintout }
 import ./keys
+import ./place { Screen }
 import ./printing { PrintScreen, Printout, Sheets }
 import ./rules/code
 import ./rules/design { Design }
@@ -27,19 +29,9 @@ with Builder = RealBuilder {}
 // Whatever removes a maze has asked first.
 claim before keeping.remove(_) { dialog.confirm returned true }
 
-table Screen | label: Str {
-  draw       | "Draw"
-  solve      | "Solve"
-  print      | "Print"
-  shelf      | "Shelf"
-}
-
-var screen = Screen.draw
-
 fn show(chosen: Screen) {
   studio.finish_stroke()
-  kept_game.stop()
-  @screen = chosen
+  place.go_to(chosen)
 }
 
 fn open_on_board(design: Design) {
@@ -51,7 +43,7 @@ fn open_on_board(design: Design) {
 view Page() {
   <div
     class="page"
-    on.keydown={if @screen == :draw and not sharing.is_guest { keys.run_shortcut(event) }}
+    on.keydown={if place.screen == :draw and not sharing.is_guest { keys.run_shortcut(event) }}
   >
     if sharing.is_guest { <GuestPage/> } else { <MakerPage/> }
     <keys.Help/>
@@ -68,7 +60,7 @@ view MakerPage() {
       id="screens"
       aria-label="Screens"
       items={Screen.all}
-      selected={@screen}
+      selected={place.screen}
       on.select={show(value)}
       on.pointerup={
         // The tab that's already selected sends no `select`, but should lead back to the shelf.
@@ -87,9 +79,9 @@ view MakerPage() {
       <Icon name={icons.circle_question_mark}/>
     </button>
   </header>
-  <main>
+  <main on.mount={await focus_maze()}>
     <tabs.Panel id="screens">
-      match @screen {
+      match place.screen {
         :draw => <DrawScreen/>
         :solve | :print => <MazeScreen/>
         :shelf if kept_game.is_on => <KeptGame/>
@@ -103,25 +95,27 @@ view MakerPage() {
 view MakerPrintout() {
   if kept_game.is_on {
     <KeptPrintout/>
-  } else if @screen == :shelf and not binding.ticked.is_empty() {
+  } else if place.screen == :shelf and not binding.ticked.is_empty() {
     <Printout><BookletSheets/></Printout>
   } else if studio.puzzle is some(puzzle) {
     <Printout><Sheets puzzle={puzzle} title={printing.heading} shown={printing.pages}/></Printout>
   }
 }
 
-// After a click on Solve, the arrow keys should move through the maze, and not on to the next tab.
-// A tab keeps its click to itself, so this starts at the release, and waits for the click to pass.
+// After a reload or a click on Solve, the arrow keys should move through the maze. A tab keeps its
+// click to itself, so this starts at the release, and waits for the click to pass.
 fn focus_maze() {
   _ = await Window.next_frame()
-  if @screen == :solve and studio.puzzle is not none { Window.focus("game") }
+  if page.exists("#game") { Window.focus("game") }
 }
 
 // Someone who follows a link sees no board and no answer, and their own design is left alone.
 view GuestPage() {
   <header class="masthead">
     <Brand tagline="Someone has hidden a picture for you."/>
-    <a class="button" href="./"><Icon name={icons.paintbrush}/>"Make your own"</a>
+    <a class="button" href="./" on.click={show(:draw)}>
+      <Icon name={icons.paintbrush}/>"Make your own"
+    </a>
   </header>
   if sharing.gift is some(puzzle) {
     <main on.mount={Window.focus("game")}>
@@ -152,7 +146,7 @@ view Brand(tagline: Str) {
 view MazeScreen() {
   match studio.puzzle {
     // The key drops the zoom if another tab changes the design.
-    some(puzzle) if @screen == :solve => <SolveScreen
+    some(puzzle) if place.screen == :solve => <SolveScreen
       key={code.encode(puzzle.design)}
       puzzle={puzzle}
       owner="own"
@@ -168,10 +162,10 @@ view NoMaze() {
   <div class="empty">
     if studio.design.is_blank() {
       <p>"There’s no maze yet, because nothing is painted."</p>
-      <button class="primary" on.click={@screen = :draw}>"Paint a picture"</button>
+      <button class="primary" on.click={show(:draw)}>"Paint a picture"</button>
     } else {
       <p role="alert">"This maze didn’t come out right."</p>
-      <button class="primary" on.click={@screen = :draw}>"Back to the picture"</button>
+      <button class="primary" on.click={show(:draw)}>"Back to the picture"</button>
     }
   </div>
 }

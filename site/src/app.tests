@@ -22,6 +22,7 @@ test "pressing things at random breaks nothing" {
   tab = open_tab("/")
   tab.run_random_steps(80)
   tab.visit("/")
+  tab.click("Draw")
   expect tab.is_visible("Your picture")
 }
 
@@ -32,6 +33,7 @@ test "pressing things at random on the shelf breaks nothing" {
   for step in ["Shelf", "Tick all"] { tab.click(step) }
   tab.run_random_steps(40)
   tab.visit("/")
+  tab.click("Draw")
   expect tab.is_visible("Your picture")
 }
 
@@ -51,7 +53,10 @@ test "each maze's trail, and the heading, are as they were left each time the pa
       tab.visit("/?maze={code.encode(Picture.cat.design())}")
     } else {
       tab.visit("/")
-      for step in [if place == :own_cat { "Cat" } else { "Fish" }, "Print"] { tab.click(step) }
+      for step in ["Draw", if place == :own_cat { "Cat" } else { "Fish" }, "Print"] {
+        tab.click(step)
+      }
+
       expect tab.texts(css(".proofs .question h3")) == [heading]
       if deed == :type_heading {
         heading = "For Mia {i}"

@@ -1,27 +1,28 @@
 // Solving a kept maze, which leaves the board alone.
 import icons { Icon }
 import ./keeping
+import ./place
 import ./printing { MazeSheet, Printout }
 import ./sharing { CopyLink }
 import ./solve { SolveScreen }
 
-pub var number: Int? = none
-
 // It's none if another tab removes the maze, and the shelf is then shown again.
-live kept = if @number is some(number) { keeping.shelf.get(number) } else { none }
+live kept = if place.kept_maze is some(number) { keeping.shelf.get(number) } else { none }
 live puzzle = if @kept is some(kept) { kept.plan.check(kept.design) } else { none }
 
 pub live is_on = @kept is not none
 
 pub fn start(chosen: Int) {
-  @number = chosen
+  place.go_to_kept_maze(chosen)
   Window.focus(if @puzzle is none { "back" } else { "game" })
 }
 
-pub fn stop() { @number = none }
+pub fn stop() {
+  if place.kept_maze is not none { place.go_to(:shelf) }
+}
 
 pub view KeptGame() {
-  shown = @number else return
+  shown = place.kept_maze else return
 
   <header>
     <h2>"Maze {shown}"</h2>
@@ -49,7 +50,7 @@ pub view KeptGame() {
 pub view KeptPrintout() {
   if @kept is some(kept) and @puzzle is some(puzzle) {
     <Printout>
-      <MazeSheet puzzle={puzzle} title={printing.title_for(kept.heading)} number={@number}/>
+      <MazeSheet puzzle={puzzle} title={printing.title_for(kept.heading)} number={place.kept_maze}/>
     </Printout>
   }
 }
