@@ -61,3 +61,99 @@ await withTab(process.env.SITE, async (tab) => {
   await tab.run(() => new Promise(requestAnimationFrame));
   assert.equal(await paintedCount(tab), 133);
 });
+
+// Each way of coming to Draw, or of uncovering it: the steps before, and then what's pressed.
+const ways = {
+  "Open": [["Shelf"], "[aria-label='Open Maze 1']"],
+  "an earlier picture": [["Shelf"], "[aria-label='Open earlier picture 1']"],
+  "Paint a picture": [["Clear", "Solve"], ".empty button"],
+  "Make your own": [[], ".masthead a", "/?maze=cut-short"],
+  "Got it": [["Help"], "dialog footer button"],
+  "outside the help": [["Help"]],
+  "a toast's Dismiss": [["Clear", "Keep"], ".toast button"],
+  "the Draw tab": [["Solve"], "[role=tab]"],
+};
+
+// What else on Draw could come under the pointer, besides the board.
+const controls = [
+  ".panel header .ghost:last-child",
+  ".tool-erase",
+  "[aria-label=Cat]",
+  ".segmented button:last-child",
+  "[data-tip-keys=S]",
+  ".panel .primary",
+  "input[type=range]",
+  "[aria-label=Help]",
+];
+
+// All that a press could have changed.
+const look = (tab) => tab.run(async () => {
+  for (let i = 0; i < 2; i++) await new Promise(requestAnimationFrame);
+  const all = (selector, read) => [...document.querySelectorAll(selector)].map(read);
+  return JSON.stringify([
+    all("#board path, #preview path", (path) => path.getAttribute("d")),
+    all("button", (button) => [button.textContent, button.ariaPressed, button.disabled]),
+    Object.keys(localStorage).sort(),
+    [document.activeElement.id, `${getSelection()}`],
+  ]);
+});
+
+// Whatever leads to Draw, and whatever on Draw comes under it, two presses do what one does.
+await withTab(process.env.SITE, async (tab) => {
+  await tab.send("Emulation.setDeviceMetricsOverride", desktop);
+  await tab.visit("/");
+  for (const label of ["Fish", "Keep"]) await tab.click(label);
+  await tab.see(".toast");
+
+  // These are blank in every picture here, and aren't under the help.
+  const [own, blank] = await tab.run(() => [2.5, 17.5].map((row) => {
+    const onScreen = document.querySelector("#board").getScreenCTM();
+    const { x, y } = new DOMPoint(1.5, row).matrixTransform(onScreen);
+    return { x, y };
+  }));
+  await click(tab, own);
+  await tab.click("Rocket");
+  const spots = { "#board": blank };
+  for (const control of controls) spots[control] = await middleOf(tab, control);
+  const stored = await tab.run(() => ({ ...localStorage }));
+
+  // Starts afresh, and moves what's to be pressed to the spot. Returns where to press.
+  async function setUp([steps, selector, address = "/"], spot) {
+    await tab.run((items) => {
+      for (const area of [localStorage, sessionStorage]) area.clear();
+      Object.assign(localStorage, items);
+      document.body.replaceChildren();
+    }, stored);
+    await tab.visit(address);
+    await tab.see("main");
+    for (const label of steps) await tab.click(label);
+    if (!selector) return spot;
+    await tab.see(selector);
+    await tab.run(() => document.getAnimations().forEach((animation) => animation.finish()));
+    const from = await middleOf(tab, selector);
+    if (selector === "[role=tab]") return from;
+    await tab.run(([wanted, dx, dy]) => {
+      const control = document.querySelector(wanted);
+      (control.closest("dialog, .toasts") ?? control).style.translate = `${dx}px ${dy}px`;
+    }, [selector, spot.x - from.x, spot.y - from.y]);
+    return spot;
+  }
+
+  const strays = [];
+  for (const press of [click, tap]) {
+    await tab.send("Emulation.setTouchEmulationEnabled", { enabled: press === tap });
+    for (const [name, way] of Object.entries(ways)) {
+      await press(tab, await setUp(way, blank));
+      await tab.see("body:not(:has(dialog[open], .toast)) #board");
+      const once = await look(tab);
+      const trials = [["#board", 0], ["#board", 150]];
+      if (name === "Open") trials.push(...controls.map((control) => [control, 100]));
+      for (const [under, pauseMs] of trials) {
+        await pressTwice(tab, press, await setUp(way, spots[under]), pauseMs);
+        if (await look(tab) !== once) strays.push(`${press.name} ${name} over ${under}`);
+      }
+    }
+  }
+
+  assert.deepEqual(strays, []);
+});
