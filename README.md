@@ -42,8 +42,10 @@ Every maze that's shown or printed keeps those four. These must always hold too:
 - Each page fits one side of the paper, with its whole heading, maze and last line, at scales from 50
   to 200% and margins up to an inch. The maze shrinks if it has to.
 - *Both sides of the paper* changes no maze, and leaves out no maze or answer.
-- Saved designs and shared links keep their mazes. They hold no walls, so the generator mustn't
-  change.
+- Only a press that's meant for the board draws on it. A double click or tap on anything that leads
+  to Draw does just what a single one does.
+- Saved designs, shared links and kept mazes keep their mazes. The first two hold no walls, so the
+  generator mustn't change.
 
 **Checked on every maze.** The code that builds a maze isn't proved. It proposes one, and a small
 check tests it before anything is drawn. The check is that the passages form a tree, and that the
@@ -117,6 +119,8 @@ numbers are only tested.
 - That the shelf and the booklet show the walls that the preview had, and the route through them.
 - Which pictures are listed as earlier ones, and what happens when storage is full or damaged.
 - That a reload returns each tab to its screen, and never shows Draw on the way.
+- That a double click or tap does no more than a single one. test/double_clicks.mjs tries the ways to
+  Draw, with the board or one of its controls coming under the pointer.
 - That tabs don't undo each other, and that both lists outlast the browser. test/shelf.mjs has two
   real tabs press Keep at the same moment, and then closes Chromium and opens it again.
 - What the page does with a maze that fails. Page tests propose bad ones. If the generator itself
@@ -177,6 +181,9 @@ The owner has settled the first seven.
   move a door, or paint a bridge of your own.
 - Undo in the middle of a stroke takes that stroke back. Any other change in that tab, the help or
   another screen ends it, and keeps what was drawn.
+- A press counts as the second half of a double click if it's within 40 pixels and three quarters of
+  a second of a click that led to Draw, or that closed the help or a notice over it. It does nothing.
+  A press anywhere else works at once.
 - A shared link holds the design and not the walls, so a change to the generator would hide the same
   picture in another maze. A link has its own trail, so it opens unsolved even for its maker.
 - The shelf saves each maze's passages beside its design, and checks them again before it shows
@@ -212,7 +219,8 @@ The shelf's rules are beside those, in plan.stet, shelf.stet, earlier.stet and b
 The views are in site/src, and studio.stet has the design that's being edited. building.stet
 asks for each maze through a port, so that a test can propose a bad one. keeping.stet saves the
 shelf, remembering.stet saves the earlier pictures, and binding.stet has the ticks and the
-booklet's settings. place.stet saves which screen a tab is on.
+booklet's settings. place.stet saves which screen a tab is on, and shield.stet keeps double clicks off
+Draw.
 
 The page uses Stet's look, icons, tabs, dialog, toasts, tooltips, shortcuts, extra/undo and
 extra/zoomable. The drawing board isn't zoomable, since every drag there is a stroke. It doesn't use

@@ -68,6 +68,7 @@ const ways = {
   "an earlier picture": [["Shelf"], "[aria-label='Open earlier picture 1']"],
   "Paint a picture": [["Clear", "Solve"], ".empty button"],
   "Make your own": [[], ".masthead a", "/?maze=cut-short"],
+  "Make your own, at index.html": [[], ".masthead a", "/index.html?maze=cut-short"],
   "Got it": [["Help"], "dialog footer button"],
   "outside the help": [["Help"]],
   "a toast's Dismiss": [["Clear", "Keep"], ".toast button"],

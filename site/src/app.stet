@@ -1,3 +1,4 @@
+import browser
 import icons { Icon }
 import page
 import site
@@ -18,6 +19,7 @@ import ./rules/code
 import ./rules/design { Design }
 import ./sharing { CopyLink }
 import ./shelf_screen { ShelfScreen }
+import ./shield
 import ./solve { SolveScreen }
 import ./studio
 
@@ -43,6 +45,7 @@ fn open_on_board(design: Design) {
 view Page() {
   <div
     class="page"
+    on.mount={shield.watch_clicks()}
     on.keydown={if place.screen == :draw and not sharing.is_guest { keys.run_shortcut(event) }}
   >
     if sharing.is_guest { <GuestPage/> } else { <MakerPage/> }
@@ -111,9 +114,12 @@ fn focus_maze() {
 
 // Someone who follows a link sees no board and no answer, and their own design is left alone.
 view GuestPage() {
+  // Any other path would load the page again, and so lose the shield against a double click.
+  var makers_address = Href.on_this_site(window.location.pathname) else "./"
+
   <header class="masthead">
     <Brand tagline="Someone has hidden a picture for you."/>
-    <a class="button" href="./" on.click={show(:draw)}>
+    <a class="button" href={@makers_address} on.click={show(:draw)}>
       <Icon name={icons.paintbrush}/>"Make your own"
     </a>
   </header>

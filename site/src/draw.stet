@@ -7,6 +7,7 @@ import ./rules/design { board }
 import ./rules/paths
 import ./rules/pictures { Picture }
 import ./rules/tools { Tool }
+import ./shield { Shield }
 import ./studio
 
 pub view DrawScreen() {
@@ -42,6 +43,7 @@ pub view DrawScreen() {
     </section>
     <Preview/>
   </div>
+  <Shield/>
 }
 
 fn tool_icon(tool: Tool) -> icons.Drawing {
