@@ -227,3 +227,33 @@ test "a saved tip that isn't in the maze starts at the entrance" {
   tab.click("Solve")
   expect (trail(tab).size > 1) == is_in_maze
 }
+
+// Whether a window of that height can be scrolled to show all of these at once.
+fn fit_together(tab: BrowserTab, selector: Str, height: Int) -> Bool {
+  boxes = tab.bounding_boxes(css(selector))
+  top = boxes.map(box => box.y).min() else panic("nothing matched")
+  boxes.all(box => box.y + box.height - top <= F64(height))
+    and not tab.overflows_horizontally(css("html"))
+}
+
+test "on a phone held sideways, the board fits, and so does the maze with Hint and the zoom buttons" {
+  set_time_limit(120s)
+  (width, height) = each((844, 390), (667, 375), (853, 480))
+  tab = open_tab("/")
+  tab.resize(width, height)
+  tab.click("Cat")
+  expect fit_together(tab, "#board", height)
+  tab.click("Solve")
+  game = "#game, .zoomable-buttons, aside .row"
+  expect fit_together(tab, game, height)
+  for _ in 0..25 { tab.click("Hint") }
+  expect fit_together(tab, game, height)
+}
+
+test "the maze is 358 pixels wide on an upright phone, and 464 in a wide, short window" {
+  (width, height, maze_width) = each((390, 844, 358.0), (1280, 600, 464.0))
+  tab = open_tab("/")
+  tab.resize(width, height)
+  tab.click("Solve")
+  expect tab.bounding_box(css("#game")).width == maze_width
+}
