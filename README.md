@@ -44,6 +44,8 @@ Every maze that's shown or printed keeps those four. These must always hold too:
 - *Both sides of the paper* changes no maze, and leaves out no maze or answer.
 - Only a press that's meant for the board draws on it. A double click or tap on anything that leads
   to Draw does just what a single one does.
+- In any window of at least 640 by 360, the whole maze can be in sight together with Hint and the zoom
+  buttons, and so can the whole board. It may take a scroll to get there.
 - Saved designs, shared links and kept mazes keep their mazes. The first two hold no walls, so the
   generator mustn't change.
 
@@ -121,6 +123,8 @@ numbers are only tested.
 - That a reload returns each tab to its screen, and never shows Draw on the way.
 - That a double click or tap does no more than a single one. test/double_clicks.mjs tries the ways to
   Draw, with the board or one of its controls coming under the pointer.
+- That the maze and the board fit the window. test/windows.mjs tries 126 sizes, with a mouse and with
+  a touch screen.
 - That tabs don't undo each other, and that both lists outlast the browser. test/shelf.mjs has two
   real tabs press Keep at the same moment, and then closes Chromium and opens it again.
 - What the page does with a maze that fails. Page tests propose bad ones. If the generator itself

@@ -1,6 +1,6 @@
 .workbench {
   /* The two sheets are as large as the window's height allows. */
-  --sheet: clamp(20rem, 100dvh - 18.5rem, 46rem);
+  --sheet: clamp(min(20rem, 100dvh), 100dvh - 18.5rem, 46rem);
 
   display: grid;
   grid-template-columns: auto repeat(2, minmax(0, var(--sheet)));
@@ -119,4 +119,9 @@
     grid-template-columns: repeat(4, 1fr);
     margin-top: 0;
   }
+}
+
+/* Here the board would be taller than the window. */
+@media (640px <= width < 56rem) and (height < 36rem) {
+  .workbench { grid-template-columns: max(288px, 100dvh - 1rem); }
 }

@@ -1,6 +1,10 @@
 .solving {
+  /* The largest maze that's in the window together with its zoom buttons. */
+  --fitting: calc(100dvh - 2.5rem);
+
   display: grid;
-  grid-template-columns: minmax(0, clamp(20rem, 100dvh - var(--chrome, 8.5rem), 60rem)) 19rem;
+  grid-template-columns:
+    minmax(0, clamp(min(20rem, var(--fitting)), 100dvh - var(--chrome, 8.5rem), 60rem)) 19rem;
   justify-content: center;
   align-items: center;
   gap: 2.5rem;
@@ -43,4 +47,30 @@ aside {
     grid-template-columns: minmax(0, 40rem);
     gap: 1rem;
   }
+}
+
+/* Hint is under the maze, which leaves room for all that's down to there. */
+@media (640px <= width < 56rem) {
+  .solving { --down-to-hint: 15rem; }
+
+  @media (pointer: coarse) {
+    .solving { --down-to-hint: 16.25rem; }
+  }
+
+  .sheet {
+    justify-self: center;
+    width: min(100%, 100dvh - var(--down-to-hint));
+  }
+}
+
+/* That would leave too little of the maze in a wide, short window, so Hint goes beside it. From this
+   height up, there's room under the largest maze. */
+@media (640px <= width < 56rem) and (height < 54.875rem) and (orientation: landscape) {
+  .solving { grid-template-columns: min(var(--fitting) - 1rem, 100% - 16rem) minmax(0, 19rem); }
+  .sheet { width: 100%; }
+  aside { gap: 0.75rem; }
+  .words h2 { font-size: 1.25rem; }
+
+  /* When the maze takes the focus, its zoom buttons come into sight with it. */
+  .sheet :global(#game) { scroll-margin-block: 0.5rem 3rem; }
 }

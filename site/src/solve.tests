@@ -245,6 +245,8 @@ test "on a phone held sideways, the board fits, and so does the maze with Hint a
   expect fit_together(tab, "#board", height)
   tab.click("Solve")
   game = "#game, .zoomable-buttons, aside .row"
+  wait(1s)
+  expect tab.bounding_boxes(css(game)).all(box => 0.0 <= box.y <= F64(height) - box.height)
   expect fit_together(tab, game, height)
   for _ in 0..25 { tab.click("Hint") }
   expect fit_together(tab, game, height)
