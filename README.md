@@ -15,10 +15,10 @@ written in Stet. Stet's pages are experimental, and this one has only been tried
   were replaced on the board.
 
 The design, the shelf, the earlier pictures and *Both sides of the paper* are kept in the browser,
-and are the same in every tab. The heading on Print, the trail in each maze, and the screen or the
-kept maze that's showing are kept for as long as their tab is open, even through a reload. Undo's
-history and the mazes' ticks aren't. If a kept maze has been removed, a reload shows Shelf. A new tab,
-and *Make your own*, start on Draw.
+and are the same in every tab, though a crash can lose the latest drawing. The heading on Print, the
+trail in each maze, and the screen or the kept maze that's showing are kept for as long as their tab
+is open, even through a reload. Undo's history and the mazes' ticks aren't. If a kept maze has been
+removed, a reload shows Shelf. A new tab, and *Make your own*, start on Draw.
 
     stet run --watch     # serves it at http://127.0.0.1:8080
     stet test --scripts  # needs Node 22.15 or later, and Chromium
@@ -92,8 +92,8 @@ It's also proved that:
   crash or hang.
 
 The proofs stop short of the screen, the paper and the browser's storage. Drawing the mazes, turning
-the ticks into a booklet, showing its count of sheets and its line, and saving and loading the shelf and its used
-numbers are only tested.
+the ticks into a booklet, showing its count of sheets and its line, and saving and loading the shelf
+and its used numbers are only tested.
 
 **Only tested:**
 
@@ -108,7 +108,7 @@ numbers are only tested.
   read the walls back from the SVG, and solve them with code of their own, from the board's entrance
   to its exit. They compare that route with the drawn answer and the board's paint and dots. For one
   picture, they compare the printed sheets with the preview.
-- That the maze and its answer each get one sheet, and that the maze's has none of the route on it.
+- That the maze and its answer each get one page, and that the maze's has none of the route on it.
   test/sheets.mjs prints PDFs on four sizes of paper. It prints booklets too, and one of forty fine
   mazes on Letter.
 - That each page fits one side. test/fitting.mjs prints each kind of page on Letter, A4 and A5, across
@@ -135,6 +135,26 @@ numbers are only tested.
 - That brushed areas have more corners and forks, on the same pictures.
 - The tools, undo, tracing, zooming, saving and shared links. test/mouse.mjs tries drags whose
   release is lost, and test/clipboard.mjs a browser that won't copy.
+
+## Limits
+
+The owner has chosen to leave the first five, which REVIEWS.md numbers 3, 4, 5, 6 and 8.
+
+- **Opening the oldest of five earlier pictures can drop it from the list,** to make room for the one
+  that it replaces. After an Undo and a reload, it's then lost.
+- **In a dark high-contrast theme, the maze's walls can hardly be seen.**
+- **If the browser crashes or is killed, up to a minute of drawing can be lost,** without a word. Kept
+  mazes aren't.
+- **On a phone, a pinch that starts near the pink dot moves the dot,** and doesn't zoom. The zoom
+  buttons still work.
+- **A heading in Hebrew, or another script that runs right to left, has its last mark at the wrong
+  end.**
+- **A page is only known to fit one side at scales from 50 to 200%, and with margins up to an inch.**
+- **The page can't see the printer.** The browser's own Print on Draw or Solve, or on Shelf with
+  nothing ticked, has no line to warn her, and needs one-sided printing too. Where a button has no line
+  by it, it counts a sheet for each page.
+- **A window under 640 by 360 may not show the whole maze** together with its buttons.
+- **If the browser won't store a tab's screen, a reload can't go back to it,** and may show Draw.
 
 ## The shelf
 
@@ -197,8 +217,9 @@ The owner has settled the first seven.
   If another tab has taken that number meanwhile, it takes the next.
 - A kept maze that can't be read counts as one of the 40, and Remove can take it off. An earlier
   picture that can't be read doesn't count as one of the five, and is never dropped.
-- An earlier picture stays listed when it's opened or kept, and moves to the front when it's next
-  replaced. A design with brushing but no paint counts as blank.
+- Opening or keeping an earlier picture doesn't itself take it off the list, though the picture that
+  Open replaces can push it off (see Limits). If it's still listed, it moves to the front when it's
+  next replaced. A design with brushing but no paint counts as blank.
 - If every ticked maze fails its check, the browser's Print gives an empty sheet, and not the board's.
 - The back that's left between the mazes and the answers says "The answers start on the next sheet."
   A printer may skip a page that's quite empty, which would put the answers there after all. A bare
@@ -220,11 +241,10 @@ site/src/rules has no vars or views. A maze is made in this order:
 
 The shelf's rules are beside those, in plan.stet, shelf.stet, earlier.stet and booklet.stet.
 
-The views are in site/src, and studio.stet has the design that's being edited. building.stet
-asks for each maze through a port, so that a test can propose a bad one. keeping.stet saves the
-shelf, remembering.stet saves the earlier pictures, and binding.stet has the ticks and the
-booklet's settings. place.stet saves which screen a tab is on, and shield.stet keeps double clicks off
-Draw.
+The views are in site/src, and studio.stet has the design that's being edited. building.stet asks
+for each maze through a port, so that a test can propose a bad one. keeping.stet saves the shelf,
+remembering.stet saves the earlier pictures, and binding.stet has the ticks and the booklet's
+settings. place.stet saves which screen a tab is on, and shield.stet keeps double clicks off Draw.
 
 The page uses Stet's look, icons, tabs, dialog, toasts, tooltips, shortcuts, extra/undo and
 extra/zoomable. The drawing board isn't zoomable, since every drag there is a stroke. It doesn't use

@@ -1,5 +1,8 @@
 # Reviews
 
+Bugs 1, 2 and 7 have since been fixed. The owner has chosen to leave the others, which README.md lists
+as limits, and has settled the questions.
+
 ## 2027-01-09, at 700feae
 
 I drove the built page in Chromium, and printed to PDF. No real printer or phone was tried.

@@ -1,6 +1,6 @@
 // Drives a built site in Chromium, for what a page test can't do: split it into sheets of paper,
-// refuse the clipboard, lose the release of a mouse button, go on after a panic, race two tabs, or
-// close the browser.
+// refuse the clipboard, lose the release of a mouse button, time a double click, go on after a panic,
+// race two tabs, or close the browser.
 import { spawn } from "node:child_process";
 import { once } from "node:events";
 import { mkdtemp, readFile, rm } from "node:fs/promises";
