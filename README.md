@@ -155,6 +155,9 @@ The owner has chosen to leave the first five, which REVIEWS.md numbers 3, 4, 5, 
   by it, it counts a sheet for each page.
 - **A window under 640 by 360 may not show the whole maze** together with its buttons.
 - **If the browser won't store a tab's screen, a reload can't go back to it,** and may show Draw.
+- **On a badly overloaded machine, two tabs that Keep at the same moment can get the same number,** and
+  one of the mazes is then lost. It takes a tab that's over a fifth of a second late in hearing of the
+  other's save.
 
 ## The shelf
 
