@@ -119,12 +119,16 @@ await withTab(process.env.SITE, async (tab) => {
   const stored = await tab.run(() => ({ ...localStorage }));
 
   // Starts afresh, and moves what's to be pressed to the spot. Returns where to press.
-  async function setUp([steps, selector, address = "/"], spot) {
+  async function setUp(press, [steps, selector, address = "/"], spot) {
     await tab.run((items) => {
       for (const area of [localStorage, sessionStorage]) area.clear();
       Object.assign(localStorage, items);
       document.body.replaceChildren();
     }, stored);
+
+    // Chromium goes on counting quick taps through a page load, and a tap elsewhere ends that. The
+    // next could otherwise count as the last trial's third, which the page would rightly drop.
+    await press(tab, { x: 1, y: 1 });
     await tab.visit(address);
     await tab.see("main");
     for (const label of steps) await tab.click(label);
@@ -144,13 +148,13 @@ await withTab(process.env.SITE, async (tab) => {
   for (const press of [click, tap]) {
     await tab.send("Emulation.setTouchEmulationEnabled", { enabled: press === tap });
     for (const [name, way] of Object.entries(ways)) {
-      await press(tab, await setUp(way, blank));
+      await press(tab, await setUp(press, way, blank));
       await tab.see("body:not(:has(dialog[open], .toast)) #board");
       const once = await look(tab);
       const trials = [["#board", 0], ["#board", 150]];
       if (name === "Open") trials.push(...controls.map((control) => [control, 100]));
       for (const [under, pauseMs] of trials) {
-        await pressTwice(tab, press, await setUp(way, spots[under]), pauseMs);
+        await pressTwice(tab, press, await setUp(press, way, spots[under]), pauseMs);
         if (await look(tab) !== once) strays.push(`${press.name} ${name} over ${under}`);
       }
     }
