@@ -1,6 +1,6 @@
 import random
 import test_tabs { BrowserTab, css, open_tab }
-import ./hands { keep_pictures }
+import ./hands { click_each, keep_pictures }
 import ./reading { Spot, cells_drawn }
 import ./rules/code
 import ./rules/pictures { Picture }
@@ -30,7 +30,7 @@ test "pressing things at random on the shelf breaks nothing" {
   set_time_limit(120s)
   tab = open_tab("/")
   keep_pictures(tab, ["Cat", "Fish", "Rocket"])
-  for step in ["Shelf", "Tick all"] { tab.click(step) }
+  click_each(tab, ["Shelf", "Tick all"])
   tab.run_random_steps(40)
   tab.visit("/")
   tab.click("Draw")
@@ -53,9 +53,7 @@ test "each maze's trail, and the heading, are as they were left each time the pa
       tab.visit("/?maze={code.encode(Picture.cat.design())}")
     } else {
       tab.visit("/")
-      for step in ["Draw", if place == :own_cat { "Cat" } else { "Fish" }, "Print"] {
-        tab.click(step)
-      }
+      click_each(tab, ["Draw", if place == :own_cat { "Cat" } else { "Fish" }, "Print"])
 
       expect tab.texts(css(".proofs .question h3")) == [heading]
       if deed == :type_heading {
@@ -80,7 +78,7 @@ test "each maze's trail, and the heading, are as they were left each time the pa
 
 test "a reload on Solve keeps the screen and the trail, and the arrow keys go on from there" {
   tab = open_tab("/")
-  for step in ["Solve", "Hint", "Hint", "Hint"] { tab.click(step) }
+  click_each(tab, ["Solve", "Hint", "Hint", "Hint"])
   trail = cells_drawn(tab, "#game .trail")
   tab.reload()
   expect tab.count(css("#board, #preview")) == 0 and cells_drawn(tab, "#game .trail") == trail
@@ -118,7 +116,7 @@ test "wherever two tabs have gone, a reload changes neither's screen, and never 
   tabs = [open_tab("/"), open_tab("/")]
   keep_pictures(tabs[0], ["Cat", "Fish"])
   for (moved, walk) in steps {
-    for label in walk { tabs[moved].click(label) }
+    click_each(tabs[moved], walk)
     for tab in tabs {
       (before, was_drawing) = (view_of(tab), tab.is_visible("Your picture"))
       always(() => was_drawing or tab.count(css("#board, #preview")) == 0, () => tab.reload())
@@ -130,7 +128,7 @@ test "wherever two tabs have gone, a reload changes neither's screen, and never 
 test "a new tab and Make your own start on Draw, wherever she was before" {
   tab = open_tab("/")
   keep_pictures(tab, ["Cat", "Fish"])
-  for label in each(walks[1], walks[3], walks[4], walks[5]) { tab.click(label) }
+  click_each(tab, each(walks[1], walks[3], walks[4], walks[5]))
   expect open_tab("/").is_visible("Your picture")
   tab.visit("/?maze={code.encode(Picture.rocket.design())}")
   tab.reload()

@@ -1,5 +1,5 @@
 import test_tabs { BrowserTab, css, open_tab }
-import ./hands { keep_pictures, press_keep, remove_maze, shelved, spoil }
+import ./hands { click_each, keep_pictures, press_keep, remove_maze, shelved, spoil }
 import ./reading { cells_drawn, maze_drawn }
 import ./rules/pictures { Picture }
 
@@ -64,7 +64,7 @@ test "the ticked mazes come first, by number, and then their answers, four to a 
   expect tab.texts(css("h3")) == [usual, usual, "For Saturday", usual, usual]
   tab.set_printing(false)
 
-  for step in ["Tick all", "Maze 4"] { tab.click(step) }
+  click_each(tab, ["Tick all", "Maze 4"])
   expect_sheets(tab, "Print one sheet", ["Maze 4"])
   tab.click("Mazes and answers")
   expect_sheets(tab, "Print two sheets", ["Maze 4", "Answer 4"])
@@ -83,7 +83,7 @@ test "each sheet has the walls that were kept, and each answer is the way throug
 
   tab.click("Rocket")
   tab.reload()
-  for step in ["Shelf", "Tick all"] { tab.click(step) }
+  click_each(tab, ["Shelf", "Tick all"])
   for place in [".proofs", "#printout"] {
     for i, (walls, route) in previews {
       sheet = "{place} .question:nth-child({i + 1})"
@@ -111,14 +111,14 @@ test "each sheet has the walls that were kept, and each answer is the way throug
 test "a maze that fails its check is left out with its answer, and the screen says which" {
   tab = open_tab("/")
   keep_pictures(tab, ["Cat", "Fish", "Rocket"])
-  for step in ["Shelf", "Tick all"] { tab.click(step) }
+  click_each(tab, ["Shelf", "Tick all"])
   spoil(tab, 2)
   expect tab.texts(css("#booklet [role=alert]"))
     == ["Maze 2 fails its check, so it’s left out with its answer."]
   expect_sheets(tab, "Print three sheets", ["Maze 1", "Maze 3", "Answer 1, Answer 3"])
 
   // The board's maze mustn't be printed in its place.
-  for step in ["Maze 1", "Maze 3"] { tab.click(step) }
+  click_each(tab, ["Maze 1", "Maze 3"])
   expect tab.is_disabled("Print the booklet") and tab.count(css(".maze")) == 0
 }
 
@@ -148,7 +148,7 @@ test "the browser's Print only gives the booklet on Shelf, while something is ti
 test "the question before a removal isn't printed over the booklet" {
   tab = open_tab("/")
   keep_pictures(tab, ["Cat"])
-  for step in ["Shelf", "Tick all"] { tab.click(step) }
+  click_each(tab, ["Shelf", "Tick all"])
   tab.set_printing(true)
   sheets = tab.screen()
   tab.set_printing(false)
@@ -171,7 +171,7 @@ test "the shelf holds 40, whose booklet is 50 sheets, or 25 on both sides" {
   remove_maze(tab, 1)
   tab.click("Draw")
   expect press_keep(tab) == "Kept on the shelf as Maze 41."
-  for step in ["Shelf", "Tick all"] { tab.click(step) }
+  click_each(tab, ["Shelf", "Tick all"])
   expect tab.is_enabled("Print 50 sheets") and tab.count(css("#printout .paper")) == 50
   expect marks(tab, ".proofs")[39..41] == ["Maze 41", "Answer 2, Answer 3, Answer 4, Answer 5"]
   tab.click(both_sides)
@@ -186,7 +186,7 @@ test "a maze is as large in the booklet as on its own sheet, however long the he
   tab.set_printing(true)
   alone = tab.bounding_box(css("#printout .question .maze"))
   tab.set_printing(false)
-  for step in ["Shelf", "Tick all"] { tab.click(step) }
+  click_each(tab, ["Shelf", "Tick all"])
   tab.set_printing(true)
   expect tab.bounding_box(css("#printout .question .maze")) == alone
 }
@@ -195,7 +195,7 @@ test "on both sides, four mazes and their answers are three sheets and five page
   set_time_limit(120s)
   tab = open_tab("/")
   keep_pictures(tab, ["Cat", "Fish", "Rocket", "Dinosaur"])
-  for step in ["Shelf", "Tick all", "Mazes and answers"] { tab.click(step) }
+  click_each(tab, ["Shelf", "Tick all", "Mazes and answers"])
   expect not tab.is_checked(both_sides) and tab.is_enabled("Print five sheets")
   tab.click(both_sides)
   expect_two_sided(tab, "Print three sheets", [
@@ -209,7 +209,7 @@ test "on both sides, six mazes and their answers are four sheets, and eight agai
   set_time_limit(120s)
   tab = open_tab("/")
   keep_pictures(tab, Picture.all.map(picture => picture.label))
-  for step in ["Shelf", "Tick all", both_sides] { tab.click(step) }
+  click_each(tab, ["Shelf", "Tick all", both_sides])
   answers: List<Text> = ["Answer 1, Answer 2, Answer 3, Answer 4", "Answer 5, Answer 6"]
   expect_two_sided(tab, "Print four sheets", [
     ("Maze 1", "Maze 2"),
@@ -228,7 +228,7 @@ test "on both sides, the last of five mazes has its sheet to itself, with or wit
   tab = open_tab("/")
   keep_pictures(tab, Picture.all.map(picture => picture.label))
   remove_maze(tab, 2)
-  for step in ["Tick all", both_sides, "Just the mazes"] { tab.click(step) }
+  click_each(tab, ["Tick all", both_sides, "Just the mazes"])
   mazes: List<(Text, Text)> = [("Maze 1", "Maze 3"), ("Maze 4", "Maze 5"), ("Maze 6", "")]
   answers: List<(Text, Text)> = [("Answer 1, Answer 3, Answer 4, Answer 5", "Answer 6")]
   expect_two_sided(tab, "Print three sheets", mazes)
@@ -243,7 +243,7 @@ test "on both sides, the last of five mazes has its sheet to itself, with or wit
 test "on both sides, a maze that fails its check takes no side" {
   tab = open_tab("/")
   keep_pictures(tab, ["Cat", "Fish"])
-  for step in ["Shelf", "Tick all", both_sides] { tab.click(step) }
+  click_each(tab, ["Shelf", "Tick all", both_sides])
   spoil(tab, 1)
   expect_two_sided(tab, "Print two sheets", [("Maze 2", ""), ("Answer 2", "")])
 }
@@ -251,7 +251,7 @@ test "on both sides, a maze that fails its check takes no side" {
 test "the box outlasts a reload, though the ticks don't, and is the same in every tab" {
   tab = open_tab("/")
   keep_pictures(tab, ["Cat"])
-  for step in ["Shelf", "Maze 1", both_sides] { tab.click(step) }
+  click_each(tab, ["Shelf", "Maze 1", both_sides])
   tab.reload()
   tab.click("Shelf")
   expect tab.is_checked(both_sides) and not tab.is_checked("Maze 1")
@@ -267,16 +267,16 @@ test "the box works when nothing can be saved" {
   tab = open_tab("/")
   keep_pictures(tab, ["Cat", "Fish"])
   tab.set_storage_full(true)
-  for step in ["Shelf", "Tick all", both_sides] { tab.click(step) }
+  click_each(tab, ["Shelf", "Tick all", both_sides])
   expect tab.is_checked(both_sides) and tab.is_enabled("Print two sheets")
 }
 
 test "the box leaves the board's sheets, and a kept maze's own sheet, as they were" {
   tab = open_tab("/")
   keep_pictures(tab, ["Cat"])
-  for step in ["Shelf", both_sides, "Print"] { tab.click(step) }
+  click_each(tab, ["Shelf", both_sides, "Print"])
   expect tab.is_enabled("Print two sheets") and marks(tab, "#printout") == ["", ""]
-  for step in ["Shelf", "Tick all", "Solve Maze 1"] { tab.click(step) }
+  click_each(tab, ["Shelf", "Tick all", "Solve Maze 1"])
   tab.set_printing(true)
   expect marks(tab, "#printout") == ["Maze 1"]
 }
@@ -285,7 +285,7 @@ test "the box works by keyboard, and a sheet's two sides are side by side, even 
   tab = open_tab("/")
   tab.resize(each(320, 390, 700, 1280), 800)
   keep_pictures(tab, ["Cat"])
-  for step in ["Shelf", "Tick all"] { tab.click(step) }
+  click_each(tab, ["Shelf", "Tick all"])
   tab.focus("Mazes and answers")
   for key in ["tab", "space"] { tab.press(key) }
   expect tab.is_checked(both_sides) and tab.is_focused(both_sides)

@@ -1,5 +1,5 @@
 import test_tabs { css, open_tab, role }
-import ./hands { painted, press_keep, shelved }
+import ./hands { click_each, painted, press_keep, shelved }
 import ./rules/code
 import ./rules/pictures { Picture }
 
@@ -38,7 +38,7 @@ test "a maze that fails its check is reported, and isn't shown, solved or printe
 test "a design whose maze fails can be undone" {
   tab = open_tab("/")
   cat = painted(tab)
-  for step in ["Rocket", "Undo"] { tab.click(step) }
+  click_each(tab, ["Rocket", "Undo"])
   expect painted(tab) == cat and tab.is_visible(css("#preview"))
   expect not tab.has_text(css("main"), apology)
   tab.reload()

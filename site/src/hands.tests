@@ -1,4 +1,4 @@
-// The things that a person does on the drawing board.
+// The things that a person does on the page, for every page test to share.
 import test_tabs { BrowserTab, css, open_blank_tab, open_tab, wait }
 import ./reading { DrawnMaze, Spot, cells_drawn, maze_drawn }
 import ./rules/code
@@ -16,6 +16,10 @@ pub fn open_cleared() -> BrowserTab {
   tab = open_tab("/")
   tab.click("Clear")
   tab
+}
+
+pub fn click_each(tab: BrowserTab, labels: [Str]) {
+  for label in labels { tab.click(label) }
 }
 
 pub fn point(tab: BrowserTab, square: Spot) {
@@ -55,12 +59,12 @@ pub fn shelved(tab: BrowserTab) -> List<Text> {
 }
 
 pub fn remove_maze(tab: BrowserTab, number: Int) {
-  for step in ["Shelf", "Remove Maze {number}", "Remove"] { tab.click(step) }
+  click_each(tab, ["Shelf", "Remove Maze {number}", "Remove"])
 }
 
 // The walls of a kept maze, as Solve shows them.
 pub fn walls_of(tab: BrowserTab, number: Int) -> DrawnMaze {
-  for step in ["Shelf", "Solve Maze {number}"] { tab.click(step) }
+  click_each(tab, ["Shelf", "Solve Maze {number}"])
   walls = maze_drawn(tab, "#game")
   tab.click("Back to the shelf")
   walls

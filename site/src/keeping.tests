@@ -1,6 +1,8 @@
 import random
 import test_tabs { css, open_tab, role, wait }
-import ./hands { keep_pictures, open_saved, painted, press_keep, remove_maze, shelved, walls_of }
+import ./hands {
+  click_each, keep_pictures, open_saved, painted, press_keep, remove_maze, shelved, walls_of,
+}
 import ./reading { DrawnMaze, cells_drawn, maze_drawn }
 import ./rules/code
 import ./rules/pictures { Picture }
@@ -107,7 +109,7 @@ test "someone who follows a link sees no shelf, even in her browser" {
 test "Remove asks first, and a removed maze's number isn't used again" {
   tab = open_tab("/")
   keep_pictures(tab, ["Cat", "Fish", "Rocket"])
-  for step in ["Shelf", "Remove Maze 3"] { tab.click(step) }
+  click_each(tab, ["Shelf", "Remove Maze 3"])
   expect tab.has_text(role(:dialog), "Remove Maze 3?")
   tab.click("Cancel")
   expect shelved(tab) == ["Maze 1", "Maze 2", "Maze 3"]
@@ -203,7 +205,7 @@ test "whatever two tabs do in turn, each number keeps its maze until it's remove
     match if model.is_empty() { 0 } else { rng.below(6) } {
       0..=2 => {
         picture = Picture.all[rng.below(6)].label
-        for label in ["Draw", picture] { tab.click(label) }
+        click_each(tab, ["Draw", picture])
         said = press_keep(tab)
         if model.first_where(maze => maze.picture == picture) is some(maze) {
           expect said == "This one is already on the shelf, as Maze {maze.number}."

@@ -1,5 +1,5 @@
 import test_tabs { css, open_tab }
-import ./hands { keep_pictures, painted, remove_maze, spoil }
+import ./hands { click_each, keep_pictures, painted, remove_maze, spoil }
 import ./reading { cells_drawn, maze_drawn }
 
 with test_tabs
@@ -10,7 +10,7 @@ test "a kept maze has its own trail, sheet and link, and leaves the board alone"
   keep_pictures(tab, ["Cat"])
   tab.click("Fish")
   fish = painted(tab)
-  for step in ["Shelf", "Solve Maze 1", "Hint", "Copy a link to this maze"] { tab.click(step) }
+  click_each(tab, ["Shelf", "Solve Maze 1", "Hint", "Copy a link to this maze"])
   expect maze_drawn(tab, "#game") == walls and cells_drawn(tab, "#game .trail").size == 13
 
   tab.set_printing(true)
@@ -25,14 +25,14 @@ test "a kept maze has its own trail, sheet and link, and leaves the board alone"
 
   tab.click("Draw")
   expect painted(tab) == fish and tab.count(css("#printout .paper")) == 2
-  for step in ["Shelf", "Solve Maze 1"] { tab.click(step) }
+  click_each(tab, ["Shelf", "Solve Maze 1"])
   expect cells_drawn(tab, "#game .trail").size == 13
 }
 
 test "its trail isn't the board's, even when the board has the same design" {
   tab = open_tab("/")
   keep_pictures(tab, ["Cat"])
-  for step in ["Solve", "Hint", "Hint", "Shelf", "Solve Maze 1", "Hint"] { tab.click(step) }
+  click_each(tab, ["Solve", "Hint", "Hint", "Shelf", "Solve Maze 1", "Hint"])
   expect cells_drawn(tab, "#game .trail").size == 13
   tab.click("Solve")
   expect cells_drawn(tab, "#game .trail").size == 25
@@ -41,14 +41,14 @@ test "its trail isn't the board's, even when the board has the same design" {
 test "the Shelf tab leads back to the shelf" {
   tab = open_tab("/")
   keep_pictures(tab, ["Cat"])
-  for step in ["Shelf", "Solve Maze 1", "Shelf"] { tab.click(step) }
+  click_each(tab, ["Shelf", "Solve Maze 1", "Shelf"])
   expect tab.is_visible("Your shelf")
 }
 
 test "if another tab removes the maze, the shelf is shown in its place" {
   (tab, other) = (open_tab("/"), open_tab("/"))
   keep_pictures(tab, ["Cat", "Fish"])
-  for step in ["Shelf", "Solve Maze 1"] { tab.click(step) }
+  click_each(tab, ["Shelf", "Solve Maze 1"])
   remove_maze(other, 1)
   expect tab.texts(css("#shelf h3")) == ["Maze 2"] and tab.count(css(".mark")) == 0
 }
@@ -57,7 +57,7 @@ test "a kept maze that fails its check says so, and isn't shown or printed" {
   tab = open_tab("/")
   keep_pictures(tab, ["Cat"])
   spoil(tab, 1)
-  for step in ["Shelf", "Solve Maze 1"] { tab.click(step) }
+  click_each(tab, ["Shelf", "Solve Maze 1"])
   expect tab.has_text(css("main [role=alert]"), "Maze 1 fails its check")
   expect tab.count(css(".maze")) == 0 and tab.is_focused("Back to the shelf")
 }
@@ -68,7 +68,7 @@ test "a reload goes back to the kept maze with its trail, or to the shelf once s
   keep_pictures(tab, ["Cat"])
   tab.click("Fish")
   fish = painted(tab)
-  for step in ["Shelf", "Solve Maze 1", "Hint", "Hint", "Hint"] { tab.click(step) }
+  click_each(tab, ["Shelf", "Solve Maze 1", "Hint", "Hint", "Hint"])
   trail = cells_drawn(tab, "#game .trail")
   tab.reload()
   expect tab.count(css("#board, #preview")) == 0 and tab.texts(css("main header h2")) == ["Maze 1"]
@@ -84,7 +84,7 @@ test "a reload goes back to the kept maze with its trail, or to the shelf once s
 test "a reload shows the shelf if the maze has been removed, whether or not this tab heard" {
   tab = open_tab("/")
   keep_pictures(tab, ["Cat"])
-  for step in ["Shelf", "Solve Maze 1"] { tab.click(step) }
+  click_each(tab, ["Shelf", "Solve Maze 1"])
   if each(true, false) {
     remove_maze(open_tab("/"), 1)
   } else {

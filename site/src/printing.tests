@@ -1,5 +1,5 @@
 import test_tabs { BrowserTab, css, open_tab, wait }
-import ./hands { keep_pictures }
+import ./hands { click_each, keep_pictures }
 import ./reading { cells_drawn, maze_drawn }
 
 with test_tabs
@@ -71,7 +71,7 @@ test "whatever is open over the page, the paper has only the sheets on it" {
       "Another maze of the same picture"
     }
     :toast => {
-      for step in ["Solve", "Copy a link to this maze"] { tab.click(step) }
+      click_each(tab, ["Solve", "Copy a link to this maze"])
       "Link copied."
     }
     :notice => {
@@ -80,7 +80,7 @@ test "whatever is open over the page, the paper has only the sheets on it" {
       "couldn't be saved"
     }
     :help => {
-      for step in ["Print", "Help"] { tab.click(step) }
+      click_each(tab, ["Print", "Help"])
       "Keys for drawing"
     }
   }
@@ -116,9 +116,7 @@ const one_sided_advice = "Choose one-sided printing in the printer’s own dialo
 test "on Print, the maze with its answer asks for one-sided printing, whatever the booklet's box says" {
   tab = open_tab("/")
   keep_pictures(tab, ["Cat"])
-  if each(false, true) {
-    for step in ["Shelf", "Both sides of the paper"] { tab.click(step) }
-  }
+  if each(false, true) { click_each(tab, ["Shelf", "Both sides of the paper"]) }
 
   tab.click("Print")
   for choice in ["Just the maze", "Just the answer"] {
@@ -132,14 +130,14 @@ test "on Print, the maze with its answer asks for one-sided printing, whatever t
 test "a booklet with its answers asks for one-sided printing until the box is on, but not on paper" {
   tab = open_tab("/")
   keep_pictures(tab, ["Cat"])
-  for step in ["Shelf", "Maze 1"] { tab.click(step) }
+  click_each(tab, ["Shelf", "Maze 1"])
   expect tab.is_visible(one_sided_advice)
   tab.set_printing(true)
   expect tab.count(css("#printout .paper")) == 2 and not tab.screen().contains("-sided")
   tab.set_printing(false)
   tab.click("Just the mazes")
   expect not tab.screen().contains("-sided")
-  for step in ["Mazes and answers", "Both sides of the paper"] { tab.click(step) }
+  click_each(tab, ["Mazes and answers", "Both sides of the paper"])
   expect tab.screen().contains("two-sided") and not tab.screen().contains("one-sided")
 }
 

@@ -1,5 +1,5 @@
 import test_tabs { BrowserTab, css, open_tab }
-import ./hands { open_cleared, painted, point, press_keep, stroke }
+import ./hands { click_each, open_cleared, painted, point, press_keep, stroke }
 import ./reading { Spot, cells_drawn, maze_drawn }
 
 with test_tabs
@@ -27,10 +27,10 @@ test "the last five pictures of her own are listed, newest first, and outlast a 
   tab = open_tab("/")
   stroke(tab, [(17, 2)])
   (changed_cat, walls) = (painted(tab), maze_drawn(tab, "#preview"))
-  for step in ["Fish", "Rocket"] { tab.click(step) }
+  click_each(tab, ["Fish", "Rocket"])
   tab.reload()
   expect listed(tab) == [changed_cat]
-  for step in ["Shelf", "Open earlier picture 1"] { tab.click(step) }
+  click_each(tab, ["Shelf", "Open earlier picture 1"])
   expect painted(tab) == changed_cat and maze_drawn(tab, "#preview") == walls
   expect listed(tab) == [changed_cat]
   tab.click("Clear")
@@ -44,7 +44,7 @@ test "one that's already listed moves to the front, and Open lists the one that 
   for x in [1, 2, 3, 4, 5, 2] { dab_and_clear(tab, x) }
   expect listed(tab) == dabs([2, 5, 4, 3, 1])
   stroke(tab, [(6, 2)])
-  for step in ["Shelf", "Open earlier picture 3"] { tab.click(step) }
+  click_each(tab, ["Shelf", "Open earlier picture 3"])
   expect painted(tab) == [(4, 2)] and listed(other) == dabs([6, 2, 5, 4, 3])
   tab.click("Undo")
   expect painted(tab) == [(6, 2)]
@@ -53,9 +53,7 @@ test "one that's already listed moves to the front, and Open lists the one that 
 test "opening the design that's on the board replaces nothing" {
   tab = open_cleared()
   for x in [1, 2] { dab_and_clear(tab, x) }
-  for _ in 0..2 {
-    for step in ["Shelf", "Open earlier picture 2"] { tab.click(step) }
-  }
+  for _ in 0..2 { click_each(tab, ["Shelf", "Open earlier picture 2"]) }
 
   expect listed(tab) == dabs([2, 1])
 }
@@ -64,7 +62,7 @@ test "a ready-made picture is only listed if its paint or its brushing was chang
   tab = open_tab("/")
   cat = painted(tab)
   tool = each("Entrance", "Harder")
-  for step in ["Fine", "Shuffle", tool] { tab.click(step) }
+  click_each(tab, ["Fine", "Shuffle", tool])
   stroke(tab, [(1, 9)])
   tab.click("Fish")
   expect listed(tab) == if tool == "Harder" { [cat] } else { [] }
@@ -76,7 +74,7 @@ test "a design that's on the shelf isn't listed, but another shuffle of it is" {
   _ = press_keep(tab)
   tab.click("Clear")
   expect listed(tab) == []
-  for step in ["Undo", "Shuffle", "Shelf", "Open Maze 1"] { tab.click(step) }
+  click_each(tab, ["Undo", "Shuffle", "Shelf", "Open Maze 1"])
   expect listed(tab) == dabs([1])
 }
 

@@ -1,5 +1,5 @@
 import test_tabs { BrowserTab, css, open_tab, role }
-import ./hands { painted }
+import ./hands { click_each, painted }
 import ./reading { cells_drawn, maze_drawn }
 
 with test_tabs
@@ -15,7 +15,7 @@ fn copy_link(tab: BrowserTab) -> Text {
 
 test "a link opens the same maze unsolved, and leaves the friend's own design alone" {
   maker = open_tab("/")
-  for step in ["Dinosaur", "Shuffle"] { maker.click(step) }
+  click_each(maker, ["Dinosaur", "Shuffle"])
   maze = maze_drawn(maker, "#preview")
 
   friend = open_tab("/", browser: "friend")

@@ -1,5 +1,5 @@
 import test_tabs { css, open_tab }
-import ./hands { keep_pictures, painted, press_keep, stroke, walls_of }
+import ./hands { click_each, keep_pictures, painted, press_keep, stroke, walls_of }
 import ./reading { cells_drawn, maze_drawn }
 
 with test_tabs
@@ -10,7 +10,7 @@ test "Open is one step for Undo, and drawing doesn't change the kept maze" {
   keep_pictures(tab, ["Cat"])
   tab.click("Fish")
   fish = painted(tab)
-  for step in ["Shelf", "Open Maze 1"] { tab.click(step) }
+  click_each(tab, ["Shelf", "Open Maze 1"])
   expect painted(tab) == cat and maze_drawn(tab, "#preview") == walls
   tab.click("Undo")
   expect painted(tab) == fish
@@ -27,11 +27,11 @@ test "Open is one step for Undo, and drawing doesn't change the kept maze" {
 
 test "Open brings the kept detail, shuffle and brushing too" {
   tab = open_tab("/")
-  for step in ["Fine", "Shuffle", "Harder"] { tab.click(step) }
+  click_each(tab, ["Fine", "Shuffle", "Harder"])
   stroke(tab, [(3, 3), (6, 3)])
   (walls, brushed) = (maze_drawn(tab, "#preview"), cells_drawn(tab, "#board .hard"))
   _ = press_keep(tab)
-  for step in ["Roomy", "Fish", "Shelf", "Open Maze 1"] { tab.click(step) }
+  click_each(tab, ["Roomy", "Fish", "Shelf", "Open Maze 1"])
   expect maze_drawn(tab, "#preview") == walls and cells_drawn(tab, "#board .hard") == brushed
 }
 
@@ -55,7 +55,7 @@ test "on a phone, going to the booklet brings its print button into sight" {
   tab = open_tab("/")
   tab.resize(360, 640)
   keep_pictures(tab, ["Cat", "Fish", "Rocket", "Dinosaur", "Umbrella", "Night sky"])
-  for step in ["Shelf", "Tick all", "Go to the booklet"] { tab.click(step) }
+  click_each(tab, ["Shelf", "Tick all", "Go to the booklet"])
   button = tab.bounding_box("Print eight sheets")
   expect 0.0 <= button.y <= 640.0 - button.height
   tab.press("tab")

@@ -1,5 +1,5 @@
 import test_tabs { BrowserTab, open_tab, wait }
-import ./hands { keep_pictures, painted, stroke }
+import ./hands { click_each, keep_pictures, painted, stroke }
 
 with test_tabs
 
@@ -45,7 +45,7 @@ test "after Open by keyboard, a press draws at once" {
 test "a double click on Draw itself is still two presses" {
   tab = open_tab("/")
   cat = painted(tab)
-  for picture in ["Fish", "Rocket"] { tab.click(picture) }
+  click_each(tab, ["Fish", "Rocket"])
   tab.double_click("Undo")
   expect painted(tab) == cat
 }

@@ -1,5 +1,5 @@
 import test_tabs { BrowserTab, css, open_tab, wait }
-import ./hands { open_cleared, stroke }
+import ./hands { click_each, open_cleared, stroke }
 import ./reading { Spot, cells_drawn, maze_drawn }
 import ./rules/code
 import ./rules/pictures { Picture }
@@ -85,7 +85,7 @@ test "the pencil follows the pointer when the maze is zoomed in" {
 
 test "when it's zoomed in, a hint brings the tip into view" {
   tab = open_tab("/")
-  for step in ["Solve", "Zoom in", "Zoom in"] { tab.click(step) }
+  click_each(tab, ["Solve", "Zoom in", "Zoom in"])
   frame = tab.bounding_box(css(".sheet"))
   expect not frame.overlaps(tab.bounding_box(css("#game .trail")))
   tab.click("Hint")
@@ -94,7 +94,7 @@ test "when it's zoomed in, a hint brings the tip into view" {
 
 test "when it's zoomed right in, a drag from the side of the view pans" {
   tab = open_tab("/")
-  for step in ["Solve", "Zoom in", "Zoom in", "Zoom in", "Hint"] { tab.click(step) }
+  click_each(tab, ["Solve", "Zoom in", "Zoom in", "Zoom in", "Hint"])
   (before, maze) = (trail(tab), tab.bounding_box(css("#game")))
   halfway_down = tab.bounding_box(css(".sheet")).height / 2.0
   tab.point_at(css(".sheet"), 20.0, halfway_down)
@@ -162,7 +162,7 @@ test "a new maze from another tab is shown whole, though the last one was zoomed
   (tab, other) = (open_tab("/"), open_tab("/"))
   tab.click("Solve")
   whole = tab.bounding_box(css("#game"))
-  for step in ["Zoom in", "Zoom in", "Hint"] { tab.click(step) }
+  click_each(tab, ["Zoom in", "Zoom in", "Hint"])
   other.click("Rocket")
   expect trail(tab).size == 1
   expect tab.bounding_box(css("#game")) == whole
@@ -181,9 +181,9 @@ test "a finger traces it on a phone" {
 
 test "a trail is kept across screens, until the maze changes" {
   tab = open_tab("/")
-  for step in ["Solve", "Hint", "Draw", "Solve"] { tab.click(step) }
+  click_each(tab, ["Solve", "Hint", "Draw", "Solve"])
   expect trail(tab).size == 13
-  for step in ["Draw", "Shuffle", "Solve"] { tab.click(step) }
+  click_each(tab, ["Draw", "Shuffle", "Solve"])
   expect trail(tab).size == 1
 }
 
@@ -214,7 +214,7 @@ test "a friend's trail is still there after a reload" {
 test "tracing goes on when nothing can be saved" {
   tab = open_tab("/")
   tab.set_storage_full(true)
-  for step in ["Solve", "Hint", "Hint"] { tab.click(step) }
+  click_each(tab, ["Solve", "Hint", "Hint"])
   expect trail(tab).size == 25
 }
 

@@ -1,14 +1,14 @@
 import test_tabs { open_tab, open_blank_tab }
-import ./hands { painted }
+import ./hands { click_each, painted }
 import ./reading { maze_drawn }
 
 with test_tabs
 
 test "the very same maze is there after a reload, and what was undone stays undone" {
   tab = open_tab("/")
-  for step in ["Rocket", "Fine", "Shuffle"] { tab.click(step) }
+  click_each(tab, ["Rocket", "Fine", "Shuffle"])
   maze = maze_drawn(tab, "#preview")
-  for step in ["Clear", "Undo"] { tab.click(step) }
+  click_each(tab, ["Clear", "Undo"])
   tab.reload()
   expect maze_drawn(tab, "#preview") == maze
 }
@@ -50,7 +50,7 @@ test "drawing goes on when nothing can be saved" {
 
 test "clearing keeps the detail, and what's redone is saved" {
   tab = open_tab("/")
-  for step in ["Fine", "Clear", "Undo", "Redo"] { tab.click(step) }
+  click_each(tab, ["Fine", "Clear", "Undo", "Redo"])
   tab.reload()
   expect painted(tab) == []
   tab.click("Cat")
