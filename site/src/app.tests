@@ -1,7 +1,7 @@
 import random
 import test_tabs { BrowserTab, css, open_tab }
-import ./hands { click_each, keep_pictures }
-import ./reading { Spot, cells_drawn }
+import ./hands { click_each, heading_field, keep_pictures }
+import ./reading { Spot, trail }
 import ./rules/code
 import ./rules/pictures { Picture }
 
@@ -58,14 +58,14 @@ test "each maze's trail, and the heading, are as they were left each time the pa
       expect tab.texts(css(".proofs .question h3")) == [heading]
       if deed == :type_heading {
         heading = "For Mia {i}"
-        tab.type("Heading Don’t give the picture away!", heading)
+        tab.type(heading_field, heading)
       }
 
       tab.click("Solve")
     }
 
     edit taken = hints.get_or_insert(place, 0)
-    expect cells_drawn(tab, "#game .trail").size == 1 + 12 * taken
+    expect trail(tab).size == 1 + 12 * taken
     if deed == :hint {
       tab.click("Hint")
       taken += 1
@@ -79,9 +79,9 @@ test "each maze's trail, and the heading, are as they were left each time the pa
 test "a reload on Solve keeps the screen and the trail, and the arrow keys go on from there" {
   tab = open_tab("/")
   click_each(tab, ["Solve", "Hint", "Hint", "Hint"])
-  trail = cells_drawn(tab, "#game .trail")
+  traced = trail(tab)
   tab.reload()
-  expect tab.count(css("#board, #preview")) == 0 and cells_drawn(tab, "#game .trail") == trail
+  expect tab.count(css("#board, #preview")) == 0 and trail(tab) == traced
   expect tab.is_focused(css("#game"))
   tab.click("Draw")
   tab.reload()
@@ -104,8 +104,8 @@ const walks: List<List<Text>> = [
 
 // All that a tab shows and would print, with the trail in its maze.
 fn view_of(tab: BrowserTab) -> (Text, Int, List<Spot>) {
-  trail = if tab.count(css("#game")) > 0 { cells_drawn(tab, "#game .trail") } else { [] }
-  (tab.texts(css("main :is(h2, h3)")).join(", "), tab.count(css("#printout .paper")), trail)
+  traced = if tab.count(css("#game")) > 0 { trail(tab) } else { [] }
+  (tab.texts(css("main :is(h2, h3)")).join(", "), tab.count(css("#printout .paper")), traced)
 }
 
 test "wherever two tabs have gone, a reload changes neither's screen, and never passes by Draw" {

@@ -1,5 +1,7 @@
 import test_tabs { BrowserTab, css, open_tab }
-import ./hands { click_each, keep_pictures, press_keep, remove_maze, shelved, spoil }
+import ./hands {
+  click_each, keep_pictures, on_paper, press_keep, printed_words, remove_maze, shelved, spoil,
+}
 import ./reading { cells_drawn, maze_drawn }
 import ./rules/pictures { Picture }
 
@@ -20,9 +22,9 @@ fn marks(tab: BrowserTab, place: Str) -> List<Text> {
 
 fn expect_sheets(tab: BrowserTab, button: Str, sheets: List<Text>) {
   expect tab.is_enabled(button) and marks(tab, ".proofs") == sheets
-  tab.set_printing(true)
-  expect marks(tab, "#printout") == sheets and not tab.is_visible("Your shelf")
-  tab.set_printing(false)
+  on_paper(tab, () => {
+    expect marks(tab, "#printout") == sheets and not tab.is_visible("Your shelf")
+  })
 }
 
 // Each of `sheets` is the marks on a front and on its back. A last back that's bare isn't a page.
@@ -38,10 +40,10 @@ fn expect_two_sided(tab: BrowserTab, button: Str, sheets: List<(Text, Text)>) {
 
   var pages = sheets.flat_map(((front, back)) => [front, back])
   if pages.last() == "" { _ = pages.pop() }
-  tab.set_printing(true)
-  expect marks(tab, "#printout") == pages and not tab.is_visible(advice)
-  expect not tab.screen().contains("Sheet ")
-  tab.set_printing(false)
+  on_paper(tab, () => {
+    expect marks(tab, "#printout") == pages and not tab.is_visible(advice)
+    expect not tab.screen().contains("Sheet ")
+  })
 }
 
 test "the ticked mazes come first, by number, and then their answers, four to a sheet" {
@@ -60,9 +62,7 @@ test "the ticked mazes come first, by number, and then their answers, four to a 
   tab.click("Just the mazes")
   expect_sheets(tab, "Print five sheets", mazes)
   usual = "What’s hiding in this maze?"
-  tab.set_printing(true)
-  expect tab.texts(css("h3")) == [usual, usual, "For Saturday", usual, usual]
-  tab.set_printing(false)
+  expect on_paper(tab, () => tab.texts(css("h3"))) == [usual, usual, "For Saturday", usual, usual]
 
   click_each(tab, ["Tick all", "Maze 4"])
   expect_sheets(tab, "Print one sheet", ["Maze 4"])
@@ -149,13 +149,10 @@ test "the question before a removal isn't printed over the booklet" {
   tab = open_tab("/")
   keep_pictures(tab, ["Cat"])
   click_each(tab, ["Shelf", "Tick all"])
-  tab.set_printing(true)
-  sheets = tab.screen()
-  tab.set_printing(false)
+  before = printed_words(tab)
   tab.click("Remove Maze 1")
   expect tab.is_visible("Remove Maze 1?")
-  tab.set_printing(true)
-  expect tab.screen() == sheets
+  expect printed_words(tab) == before
 }
 
 test "the shelf holds 40, whose booklet is 50 sheets, or 25 on both sides" {
@@ -176,19 +173,6 @@ test "the shelf holds 40, whose booklet is 50 sheets, or 25 on both sides" {
   expect marks(tab, ".proofs")[39..41] == ["Maze 41", "Answer 2, Answer 3, Answer 4, Answer 5"]
   tab.click(both_sides)
   expect tab.is_enabled("Print 25 sheets") and tab.count(css("#printout .paper")) == 50
-}
-
-test "a maze is as large in the booklet as on its own sheet, however long the heading" {
-  tab = open_tab("/")
-  tab.click("Print")
-  tab.type("Heading Don’t give the picture away!", "W".repeat(each(0, 60)))
-  keep_pictures(tab, ["Cat"])
-  tab.set_printing(true)
-  alone = tab.bounding_box(css("#printout .question .maze"))
-  tab.set_printing(false)
-  click_each(tab, ["Shelf", "Tick all"])
-  tab.set_printing(true)
-  expect tab.bounding_box(css("#printout .question .maze")) == alone
 }
 
 test "on both sides, four mazes and their answers are three sheets and five pages" {
@@ -236,8 +220,8 @@ test "on both sides, the last of five mazes has its sheet to itself, with or wit
   expect_two_sided(tab, "Print one sheet", answers)
   tab.click("Mazes and answers")
   expect_two_sided(tab, "Print four sheets", mazes + answers)
-  tab.set_printing(true)
-  expect tab.texts(css("#printout .paper:nth-child(6)")) == ["The answers start on the next sheet."]
+  spacer = on_paper(tab, () => tab.texts(css("#printout .paper:nth-child(6)")))
+  expect spacer == ["The answers start on the next sheet."]
 }
 
 test "on both sides, a maze that fails its check takes no side" {
@@ -277,8 +261,7 @@ test "the box leaves the board's sheets, and a kept maze's own sheet, as they we
   click_each(tab, ["Shelf", both_sides, "Print"])
   expect tab.is_enabled("Print two sheets") and marks(tab, "#printout") == ["", ""]
   click_each(tab, ["Shelf", "Tick all", "Solve Maze 1"])
-  tab.set_printing(true)
-  expect marks(tab, "#printout") == ["Maze 1"]
+  expect on_paper(tab, () => marks(tab, "#printout")) == ["Maze 1"]
 }
 
 test "the box works by keyboard, and a sheet's two sides are side by side, even on a phone" {

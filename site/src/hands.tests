@@ -22,6 +22,25 @@ pub fn click_each(tab: BrowserTab, labels: [Str]) {
   for label in labels { tab.click(label) }
 }
 
+// Gives the page its print styles for as long as `look` runs.
+pub fn on_paper<T>(tab: BrowserTab, look: fn() -> T) -> T {
+  tab.set_printing(true)
+  seen = look()
+  tab.set_printing(false)
+  seen
+}
+
+pub fn printed_words(tab: BrowserTab) -> Text { on_paper(tab, () => tab.screen()) }
+
+// The field on Print, whose label includes its hint.
+pub const heading_field = "Heading Don’t give the picture away!"
+
+// Goes to Print, and types there.
+pub fn type_heading(tab: BrowserTab, heading: Str) {
+  tab.click("Print")
+  tab.type(heading_field, heading)
+}
+
 pub fn point(tab: BrowserTab, square: Spot) {
   tab.point_at(css("#board"), F64(square.0) + 0.5, F64(square.1) + 0.5)
 }

@@ -1,7 +1,8 @@
 import random
 import test_tabs { css, open_tab, role, wait }
 import ./hands {
-  click_each, keep_pictures, open_saved, painted, press_keep, remove_maze, shelved, walls_of,
+  click_each, heading_field, keep_pictures, open_saved, painted, press_keep, remove_maze, shelved,
+  type_heading, walls_of,
 }
 import ./reading { DrawnMaze, cells_drawn, maze_drawn }
 import ./rules/code
@@ -142,15 +143,13 @@ test "an entry that can't be read can be removed, and its number stays used" {
 
 test "a maze is kept with the present heading, and then has its own" {
   (tab, other) = (open_tab("/"), open_tab("/"))
-  field = "Heading Don’t give the picture away!"
-  tab.click("Print")
-  tab.type(field, "For Mia")
+  type_heading(tab, "For Mia")
   keep_pictures(tab, ["Cat", "Fish"])
   tab.click("Shelf")
   tab.type("Heading of Maze 2", "For Saturday ")
   tab.click("Print")
-  expect tab.value(field) == "For Mia"
-  tab.type(field, "For Tom")
+  expect tab.value(heading_field) == "For Mia"
+  tab.type(heading_field, "For Tom")
   tab.reload()
   for each_tab in [tab, other] {
     each_tab.click("Shelf")

@@ -1,6 +1,6 @@
 import test_tabs { css, open_tab }
-import ./hands { click_each, keep_pictures, painted, remove_maze, spoil }
-import ./reading { cells_drawn, maze_drawn }
+import ./hands { click_each, keep_pictures, on_paper, painted, remove_maze, spoil }
+import ./reading { cells_drawn, maze_drawn, trail }
 
 with test_tabs
 
@@ -11,31 +11,32 @@ test "a kept maze has its own trail, sheet and link, and leaves the board alone"
   tab.click("Fish")
   fish = painted(tab)
   click_each(tab, ["Shelf", "Solve Maze 1", "Hint", "Copy a link to this maze"])
-  expect maze_drawn(tab, "#game") == walls and cells_drawn(tab, "#game .trail").size == 13
+  expect maze_drawn(tab, "#game") == walls and trail(tab).size == 13
 
-  tab.set_printing(true)
-  expect tab.count(css("#printout .paper")) == 1 and tab.texts(css(".mark")) == ["Maze 1"]
-  expect maze_drawn(tab, "#printout") == walls and not tab.is_visible(css("#game"))
-  expect cells_drawn(tab, "#printout .trail") == [] and cells_drawn(tab, "#printout .picture") == []
-  tab.set_printing(false)
+  on_paper(tab, () => {
+    expect tab.count(css("#printout .paper")) == 1 and tab.texts(css(".mark")) == ["Maze 1"]
+    expect maze_drawn(tab, "#printout") == walls and not tab.is_visible(css("#game"))
+    expect cells_drawn(tab, "#printout .trail") == []
+      and cells_drawn(tab, "#printout .picture") == []
+  })
 
   friend = open_tab("/?{tab.copied()?.cut('?').1 else ""}")
-  expect maze_drawn(friend, "#game") == walls and cells_drawn(friend, "#game .trail").size == 1
+  expect maze_drawn(friend, "#game") == walls and trail(friend).size == 1
   expect friend.count(css("[role=tab], #shelf")) == 0
 
   tab.click("Draw")
   expect painted(tab) == fish and tab.count(css("#printout .paper")) == 2
   click_each(tab, ["Shelf", "Solve Maze 1"])
-  expect cells_drawn(tab, "#game .trail").size == 13
+  expect trail(tab).size == 13
 }
 
 test "its trail isn't the board's, even when the board has the same design" {
   tab = open_tab("/")
   keep_pictures(tab, ["Cat"])
   click_each(tab, ["Solve", "Hint", "Hint", "Shelf", "Solve Maze 1", "Hint"])
-  expect cells_drawn(tab, "#game .trail").size == 13
+  expect trail(tab).size == 13
   tab.click("Solve")
-  expect cells_drawn(tab, "#game .trail").size == 25
+  expect trail(tab).size == 25
 }
 
 test "the Shelf tab leads back to the shelf" {
@@ -69,10 +70,10 @@ test "a reload goes back to the kept maze with its trail, or to the shelf once s
   tab.click("Fish")
   fish = painted(tab)
   click_each(tab, ["Shelf", "Solve Maze 1", "Hint", "Hint", "Hint"])
-  trail = cells_drawn(tab, "#game .trail")
+  traced = trail(tab)
   tab.reload()
   expect tab.count(css("#board, #preview")) == 0 and tab.texts(css("main header h2")) == ["Maze 1"]
-  expect maze_drawn(tab, "#game") == walls and cells_drawn(tab, "#game .trail") == trail
+  expect maze_drawn(tab, "#game") == walls and trail(tab) == traced
   expect tab.count(css("#printout .paper")) == 1 and maze_drawn(tab, "#printout") == walls
   expect painted(open_tab("/")) == fish
 

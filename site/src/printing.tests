@@ -1,8 +1,12 @@
 import test_tabs { BrowserTab, css, open_tab, wait }
-import ./hands { click_each, keep_pictures }
+import ./hands { click_each, keep_pictures, on_paper, printed_words, type_heading }
 import ./reading { cells_drawn, maze_drawn }
 
 with test_tabs
+
+fn printed_headings(tab: BrowserTab) -> List<Text> {
+  on_paper(tab, () => tab.texts(css("h1, h2, h3")))
+}
 
 test "the paper has the maze from the preview, unmarked, then its answer, and nothing else" {
   tab = open_tab("/")
@@ -10,32 +14,30 @@ test "the paper has the maze from the preview, unmarked, then its answer, and no
   (maze, answer) = (maze_drawn(tab, "#preview"), cells_drawn(tab, "#preview .trail"))
   tab.type("How much of the answer to show", "30")
   expect tab.texts(css("h1, h3")) == ["Hidden Picture Maze"]
-  tab.set_printing(true)
-  expect tab.texts(css("h1, h2, h3")) == ["What’s hiding in this maze?", "The answer"]
-  expect maze_drawn(tab, "#printout .question") == maze
-  expect cells_drawn(tab, "#printout .question .trail") == []
-  expect cells_drawn(tab, "#printout .question .picture") == []
-  expect maze_drawn(tab, "#printout .answer") == maze
-  expect cells_drawn(tab, "#printout .answer .trail") == answer
+  expect printed_headings(tab) == ["What’s hiding in this maze?", "The answer"]
+  on_paper(tab, () => {
+    expect maze_drawn(tab, "#printout .question") == maze
+    expect cells_drawn(tab, "#printout .question .trail") == []
+    expect cells_drawn(tab, "#printout .question .picture") == []
+    expect maze_drawn(tab, "#printout .answer") == maze
+    expect cells_drawn(tab, "#printout .answer .trail") == answer
+  })
 }
 
 test "the heading and the choice of sheets reach the paper" {
   tab = open_tab("/")
-  tab.click("Print")
-  tab.type("Heading Don’t give the picture away!", " For Mia ")
+  type_heading(tab, " For Mia ")
   expect tab.texts(css(".proofs h3")) == ["For Mia", "The answer"]
   tab.click("Just the answer")
   expect tab.texts(css(".proofs h3")) == ["The answer"]
   tab.click("Just the maze")
   tab.click("Print one sheet")
-  tab.set_printing(true)
-  expect tab.texts(css("h1, h2, h3")) == ["For Mia"]
+  expect printed_headings(tab) == ["For Mia"]
 }
 
 test "the heading is still there after a reload" {
   tab = open_tab("/")
-  tab.click("Print")
-  tab.type("Heading Don’t give the picture away!", "For Mia")
+  type_heading(tab, "For Mia")
   tab.reload()
   tab.click("Print")
   expect tab.texts(css(".proofs h3")) == ["For Mia", "The answer"]
@@ -44,8 +46,7 @@ test "the heading is still there after a reload" {
 test "a heading can be typed when nothing can be saved" {
   tab = open_tab("/")
   tab.set_storage_full(true)
-  tab.click("Print")
-  tab.type("Heading Don’t give the picture away!", "For Mia")
+  type_heading(tab, "For Mia")
   expect tab.texts(css(".proofs h3")) == ["For Mia", "The answer"]
 }
 
@@ -53,17 +54,14 @@ test "the help isn't printed over the maze" {
   tab = open_tab("/")
   tab.click("Help")
   expect tab.is_visible("How it works")
-  tab.set_printing(true)
-  expect tab.texts(css("h1, h2, h3")) == ["What’s hiding in this maze?", "The answer"]
+  expect printed_headings(tab) == ["What’s hiding in this maze?", "The answer"]
 }
 
 type Overlay = help | tooltip | toast | notice
 
 test "whatever is open over the page, the paper has only the sheets on it" {
   tab = open_tab("/")
-  tab.set_printing(true)
-  sheets = tab.screen()
-  tab.set_printing(false)
+  before = printed_words(tab)
   words = match each(Overlay.tooltip, Overlay.toast, Overlay.notice, Overlay.help) {
     :tooltip => {
       tab.hover("Shuffle")
@@ -86,28 +84,24 @@ test "whatever is open over the page, the paper has only the sheets on it" {
   }
 
   expect tab.screen().contains(words)
-  tab.set_printing(true)
-  expect tab.screen() == sheets
+  expect printed_words(tab) == before
 }
 
 test "wherever a kept maze is printed, its number is apart from the sentence, and takes no room" {
   tab = open_tab("/")
-  tab.click("Print")
-  tab.type("Heading Don’t give the picture away!", "W".repeat(each(0, 60)))
+  type_heading(tab, "W".repeat(each(0, 60)))
   keep_pictures(tab, ["Cat"])
-  tab.set_printing(true)
-  unnumbered = tab.bounding_box(css("#printout .question .maze"))
-  tab.set_printing(false)
+  unnumbered = on_paper(tab, () => tab.bounding_box(css("#printout .question .maze")))
   tab.click("Shelf")
   for step in ["Tick all", "Both sides of the paper", "Solve Maze 1"] {
     tab.click(step)
-    tab.set_printing(true)
-    expect tab.bounding_box(css("#printout .question .maze")) == unnumbered
-    expect tab.texts(css("#printout .question :is(.mark, .guess)")) == ["Maze 1", "I found"]
-    mark = tab.bounding_box(css("#printout .question .mark"))
-    guess = tab.bounding_box(css("#printout .guess"))
-    expect guess.x - (mark.x + mark.width) > unnumbered.width / 10.0
-    tab.set_printing(false)
+    on_paper(tab, () => {
+      expect tab.bounding_box(css("#printout .question .maze")) == unnumbered
+      expect tab.texts(css("#printout .question :is(.mark, .guess)")) == ["Maze 1", "I found"]
+      mark = tab.bounding_box(css("#printout .question .mark"))
+      guess = tab.bounding_box(css("#printout .guess"))
+      expect guess.x - (mark.x + mark.width) > unnumbered.width / 10.0
+    })
   }
 }
 
@@ -132,9 +126,8 @@ test "a booklet with its answers asks for one-sided printing until the box is on
   keep_pictures(tab, ["Cat"])
   click_each(tab, ["Shelf", "Maze 1"])
   expect tab.is_visible(one_sided_advice)
-  tab.set_printing(true)
-  expect tab.count(css("#printout .paper")) == 2 and not tab.screen().contains("-sided")
-  tab.set_printing(false)
+  expect on_paper(tab, () => tab.count(css("#printout .paper"))) == 2
+  expect not printed_words(tab).contains("-sided")
   tab.click("Just the mazes")
   expect not tab.screen().contains("-sided")
   click_each(tab, ["Mazes and answers", "Both sides of the paper"])

@@ -18,6 +18,9 @@ pub fn cells_drawn(tab: BrowserTab, selector: Str) -> List<Spot> {
   points.split('M').list()[1..].map(point => spot(point.cut('h').0))
 }
 
+// The trail in the maze that's being solved, from its entrance to its tip.
+pub fn trail(tab: BrowserTab) -> List<Spot> { cells_drawn(tab, "#game .trail") }
+
 // The square of the board that a door's mark is in.
 pub fn door_drawn(tab: BrowserTab, selector: Str) -> Spot {
   transform = tab.attribute(css(selector), "transform") else ""

@@ -1,6 +1,6 @@
 import test_tabs { BrowserTab, css, open_tab, role }
-import ./hands { click_each, painted }
-import ./reading { cells_drawn, maze_drawn }
+import ./hands { click_each, on_paper, painted }
+import ./reading { cells_drawn, maze_drawn, trail }
 
 with test_tabs
 
@@ -22,10 +22,10 @@ test "a link opens the same maze unsolved, and leaves the friend's own design al
   friend.click("Umbrella")
   umbrella = painted(friend)
   friend.visit(copy_link(maker))
-  expect maze_drawn(friend, "#game") == maze and cells_drawn(friend, "#game .trail").size == 1
+  expect maze_drawn(friend, "#game") == maze and trail(friend).size == 1
   expect friend.count(css("#board, .answer")) == 0 and friend.count(css(".question")) == 1
   friend.press("right")
-  expect cells_drawn(friend, "#game .trail").size > 1
+  expect trail(friend).size > 1
   friend.click("Make your own")
   expect painted(friend) == umbrella
 }
@@ -34,9 +34,11 @@ test "a friend who prints gets the bare maze, even after solving some of it" {
   tab = open_tab(copy_link(open_tab("/")), browser: "friend")
   tab.click("Hint")
   expect tab.is_visible(css("#game"))
-  tab.set_printing(true)
-  expect tab.count(css("#printout .paper")) == 1 and not tab.is_visible(css("#game"))
-  expect cells_drawn(tab, "#printout .trail") == [] and cells_drawn(tab, "#printout .picture") == []
+  on_paper(tab, () => {
+    expect tab.count(css("#printout .paper")) == 1 and not tab.is_visible(css("#game"))
+    expect cells_drawn(tab, "#printout .trail") == []
+      and cells_drawn(tab, "#printout .picture") == []
+  })
 }
 
 test "a link that's cut short says so" {

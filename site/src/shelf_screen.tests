@@ -1,6 +1,6 @@
 import test_tabs { css, open_tab }
 import ./hands { click_each, keep_pictures, painted, press_keep, stroke, walls_of }
-import ./reading { cells_drawn, maze_drawn }
+import ./reading { cells_drawn, maze_drawn, trail }
 
 with test_tabs
 
@@ -41,7 +41,7 @@ test "the focus follows each of a maze's buttons, when they're pressed by keyboa
   tab.click("Shelf")
   tab.press_in("Solve Maze 1", "enter")
   tab.press("right")
-  expect cells_drawn(tab, "#game .trail").size > 1
+  expect trail(tab).size > 1
   tab.press_in("Back to the shelf", "enter")
   expect tab.is_focused("Solve Maze 1")
   tab.press_in("Remove Maze 2", "enter")

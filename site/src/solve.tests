@@ -1,12 +1,10 @@
 import test_tabs { BrowserTab, css, open_tab, wait }
 import ./hands { click_each, open_cleared, stroke }
-import ./reading { Spot, cells_drawn, maze_drawn }
+import ./reading { Spot, cells_drawn, maze_drawn, trail }
 import ./rules/code
 import ./rules/pictures { Picture }
 
 with test_tabs
-
-fn trail(tab: BrowserTab) -> List<Spot> { cells_drawn(tab, "#game .trail") }
 
 fn point(tab: BrowserTab, cell: Spot) {
   tab.point_at(css("#game"), F64(cell.0) + 0.5, F64(cell.1) + 0.5)
