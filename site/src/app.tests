@@ -37,23 +37,23 @@ test "pressing things at random on the shelf breaks nothing" {
   expect tab.is_visible("Your picture")
 }
 
-// The link is to the very design that she has as her own cat.
-type Place = own_cat | own_fish | linked_cat
+// The link is to the very design that the maker has as her own cat.
+type Game = own_cat | own_fish | linked_cat
 type Deed = nothing | hint | start_over | type_heading
 
 test "each maze's trail, and the heading, are as they were left each time the page loads" {
   set_time_limit(120s)
-  var visits = Place.all.flat_map(place => Deed.all.map(deed => (place, deed)))
+  var visits = Game.all.flat_map(game => Deed.all.map(deed => (game, deed)))
   var rng = random.new(each(0..4))
   rng.shuffle(edit visits)
   tab = open_tab("/")
-  var hints = Map<Place, Int>(), heading = "What’s hiding in this maze?"
-  for i, (place, deed) in visits + visits {
-    if place == :linked_cat {
+  var hints = Map<Game, Int>(), heading = "What’s hiding in this maze?"
+  for i, (game, deed) in visits + visits {
+    if game == :linked_cat {
       tab.visit("/?maze={code.encode(Picture.cat.design())}")
     } else {
       tab.visit("/")
-      click_each(tab, ["Draw", if place == :own_cat { "Cat" } else { "Fish" }, "Print"])
+      click_each(tab, ["Draw", if game == :own_cat { "Cat" } else { "Fish" }, "Print"])
 
       expect tab.texts(css(".proofs .question h3")) == [heading]
       if deed == :type_heading {
@@ -64,7 +64,7 @@ test "each maze's trail, and the heading, are as they were left each time the pa
       tab.click("Solve")
     }
 
-    edit taken = hints.get_or_insert(place, 0)
+    edit taken = hints.get_or_insert(game, 0)
     expect trail(tab).size == 1 + 12 * taken
     if deed == :hint {
       tab.click("Hint")
@@ -89,18 +89,18 @@ test "a reload on Solve keeps the screen and the trail, and the arrow keys go on
 }
 
 // The ways to each screen, from any of the maker's.
-const walks: List<List<Text>> = [
-  ["Draw"],
-  ["Solve"],
-  ["Solve", "Hint"],
-  ["Print"],
-  ["Shelf"],
-  ["Shelf", "Solve Maze 1", "Hint"],
-  ["Shelf", "Solve Maze 2"],
-  ["Shelf", "Solve Maze 2", "Back to the shelf"],
-  ["Shelf", "Open Maze 1"],
-  ["Draw", "Clear", "Solve", "Paint a picture", "Fish"],
-]
+table Walk        | clicks: List<Text> {
+  draw            | ["Draw"]
+  solve           | ["Solve"]
+  hint            | ["Solve", "Hint"]
+  print           | ["Print"]
+  shelf           | ["Shelf"]
+  kept_maze_hint  | ["Shelf", "Solve Maze 1", "Hint"]
+  kept_maze       | ["Shelf", "Solve Maze 2"]
+  back_to_shelf   | ["Shelf", "Solve Maze 2", "Back to the shelf"]
+  open_kept_maze  | ["Shelf", "Open Maze 1"]
+  paint_a_picture | ["Draw", "Clear", "Solve", "Paint a picture", "Fish"]
+}
 
 // All that a tab shows and would print, with the trail in its maze.
 fn view_of(tab: BrowserTab) -> (Text, Int, List<Spot>) {
@@ -110,13 +110,13 @@ fn view_of(tab: BrowserTab) -> (Text, Int, List<Spot>) {
 
 test "wherever two tabs have gone, a reload changes neither's screen, and never passes by Draw" {
   set_time_limit(120s)
-  var steps = walks.flat_map(walk => [(0, walk), (1, walk)])
+  var steps = Walk.all.flat_map(walk => [(0, walk), (1, walk)])
   var rng = random.new(each(0..2))
   rng.shuffle(edit steps)
   tabs = [open_tab("/"), open_tab("/")]
   keep_pictures(tabs[0], ["Cat", "Fish"])
   for (moved, walk) in steps {
-    click_each(tabs[moved], walk)
+    click_each(tabs[moved], walk.clicks)
     for tab in tabs {
       (before, was_drawing) = (view_of(tab), tab.is_visible("Your picture"))
       always(() => was_drawing or tab.count(css("#board, #preview")) == 0, () => tab.reload())
@@ -128,7 +128,7 @@ test "wherever two tabs have gone, a reload changes neither's screen, and never 
 test "a new tab and Make your own start on Draw, wherever she was before" {
   tab = open_tab("/")
   keep_pictures(tab, ["Cat", "Fish"])
-  click_each(tab, each(walks[1], walks[3], walks[4], walks[5]))
+  click_each(tab, each(Walk.solve, Walk.print, Walk.shelf, Walk.kept_maze_hint).clicks)
   expect open_tab("/").is_visible("Your picture")
   tab.visit("/?maze={code.encode(Picture.rocket.design())}")
   tab.reload()
