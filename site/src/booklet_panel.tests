@@ -281,3 +281,22 @@ test "the box works by keyboard, and a sheet's two sides are side by side, even 
     expect (front.width - back.width).abs() < 1.0
   }
 }
+
+test "a maze that's kept after Tick all isn't ticked, and adds to the count once it is" {
+  set_time_limit(120s)
+  tab = open_tab("/")
+  keep_pictures(tab, Picture.all.map(picture => picture.label))
+  tab.click("Fine")
+  keep_pictures(tab, ["Night sky"])
+  click_each(tab, ["Shelf", "Tick all"])
+  expect tab.is_enabled("Print nine sheets")
+
+  keep_pictures(tab, ["Cat"])
+  tab.click("Shelf")
+  for number in 1..=7 { expect tab.is_checked("Maze {number}") }
+  expect not tab.is_checked("Maze 8") and not tab.is_checked("Tick all")
+  tab.click("Maze 8")
+  expect tab.is_checked("Tick all") and tab.is_enabled("Print 10 sheets")
+  tab.click(both_sides)
+  expect tab.is_enabled("Print five sheets")
+}

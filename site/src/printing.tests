@@ -1,6 +1,8 @@
 import test_tabs { BrowserTab, css, open_tab, wait }
 import ./hands { click_each, keep_pictures, on_paper, printed_words, type_heading }
 import ./reading { cells_drawn, maze_drawn }
+import ./rules/code
+import ./rules/pictures { Picture }
 
 with test_tabs
 
@@ -174,4 +176,40 @@ test "with the printer set as the page says, no sheet has a maze and an answer, 
     tab.click(choice.label)
     expect_safe_to_print(tab)
   }
+}
+
+test "Print and the booklet each have their own choice of what to print, until a reload" {
+  tab = open_tab("/")
+  keep_pictures(tab, ["Cat"])
+  click_each(tab, ["Print", "Just the answer", "Shelf", "Maze 1"])
+  expect tab.is_checked("Mazes and answers") and tab.is_enabled("Print two sheets")
+  click_each(tab, ["Just the mazes", "Print"])
+  expect tab.is_checked("Just the answer") and tab.is_enabled("Print one sheet")
+  tab.click("Draw")
+  expect printed_headings(tab) == ["The answer"]
+
+  tab.reload()
+  tab.click("Print")
+  expect tab.is_checked("The maze and its answer") and tab.is_enabled("Print two sheets")
+  tab.click("Shelf")
+  expect tab.is_checked("Mazes and answers")
+}
+
+test "a kept maze's heading is trimmed, a blank one is the usual one, and a link has the usual one" {
+  usual = "What’s hiding in this maze?"
+  tab = open_tab("/")
+  type_heading(tab, "  For Mia  ")
+  keep_pictures(tab, ["Cat", "Fish"])
+  tab.click("Shelf")
+  tab.type("Heading of Maze 2", "   ")
+  tab.click("Tick all")
+  expect printed_headings(tab) == ["For Mia", usual, "The answers"]
+  tab.click("Solve Maze 1")
+  expect printed_headings(tab) == ["For Mia"]
+  click_each(tab, ["Shelf", "Solve Maze 2"])
+  expect printed_headings(tab) == [usual]
+
+  tab.visit("/?maze={code.encode(Picture.fish.design())}")
+  expect printed_headings(tab) == [usual]
+  expect tab.count(css("#printout .paper")) == 1 and tab.count(css(".mark")) == 0
 }

@@ -1,5 +1,5 @@
 import test_tabs { BrowserTab, css, open_tab, wait }
-import ./hands { click_each, open_cleared, stroke }
+import ./hands { click_each, keep_pictures, open_cleared, stroke }
 import ./reading { Spot, cells_drawn, maze_drawn, trail }
 import ./rules/code
 import ./rules/pictures { Picture }
@@ -66,6 +66,19 @@ test "the arrow keys solve it too" {
   }
 
   expect trail(tab) == route and tab.is_visible("You found it!")
+}
+
+test "the arrow keys move the tip while Hint or a zoom button has the focus" {
+  tab = open_tab("/")
+  click_each(tab, ["Solve", "Hint"])
+  expect trail(tab).size == 13
+  tab.press_in("Hint", "down")
+  expect trail(tab).size == 12 and tab.is_focused("Hint")
+  tab.press("up")
+  expect trail(tab).size == 15
+  click_each(tab, ["Start over", "Zoom in"])
+  tab.press_in("Zoom in", "right")
+  expect trail(tab).size == 2
 }
 
 test "the pencil follows the pointer when the maze is zoomed in" {
@@ -256,4 +269,22 @@ test "the maze is 358 pixels wide on an upright phone, and 464 in a wide, short 
   tab.resize(width, height)
   tab.click("Solve")
   expect tab.bounding_box(css("#game")).width == maze_width
+}
+
+test "the board, the maze and a kept maze each have their width in four windows" {
+  set_time_limit(120s)
+  (width, height, board, own, kept) = each(
+    (640, 360, 344.0, 304.0, 304.0),
+    (844, 390, 374.0, 334.0, 334.0),
+    (700, 800, 576.0, 560.0, 560.0),
+    (1920, 1080, 736.0, 944.0, 900.0),
+  )
+  tab = open_tab("/")
+  tab.resize(width, height)
+  keep_pictures(tab, ["Cat"])
+  expect tab.bounding_box(css("#board")).width == board
+  tab.click("Solve")
+  expect tab.bounding_box(css("#game")).width == own
+  click_each(tab, ["Shelf", "Solve Maze 1"])
+  expect tab.bounding_box(css("#game")).width == kept
 }

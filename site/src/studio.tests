@@ -1,6 +1,6 @@
 import test_tabs { open_tab, open_blank_tab }
-import ./hands { click_each, painted }
-import ./reading { maze_drawn }
+import ./hands { click_each, painted, stroke }
+import ./reading { cells_drawn, door_drawn, maze_drawn }
 
 with test_tabs
 
@@ -55,4 +55,22 @@ test "clearing keeps the detail, and what's redone is saved" {
   expect painted(tab) == []
   tab.click("Cat")
   expect maze_drawn(tab, "#preview").side == 80
+}
+
+test "Clear takes the brushing but leaves the detail and the doors, and a picture brings its own doors" {
+  tab = open_tab("/")
+  click_each(tab, ["Rocket", "Fine", "Harder"])
+  (entrance, exit) = (door_drawn(tab, ".door.entrance"), door_drawn(tab, ".door.exit"))
+  expect entrance.1 == 19 and exit.1 == 0
+  stroke(tab, [(3, 3)])
+  expect cells_drawn(tab, "#board .hard") != []
+  tab.click("Clear")
+  expect cells_drawn(tab, "#board .hard") == [] and tab.attribute("Fine", "aria-pressed") == "true"
+  expect door_drawn(tab, ".door.entrance") == entrance and door_drawn(tab, ".door.exit") == exit
+
+  tab.click("Cat")
+  expect door_drawn(tab, ".door.entrance").0 == 0 and door_drawn(tab, ".door.exit").0 == 19
+  expect cells_drawn(tab, "#preview .trail").size == 2142
+  tab.click("Roomy")
+  expect cells_drawn(tab, "#preview .trail").size == 544
 }
