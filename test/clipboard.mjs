@@ -23,6 +23,6 @@ await withTab(process.env.SITE, async (tab) => {
     await tab.send("Input.dispatchKeyEvent", { type, ...right });
   }
 
-  await tab.run(() => new Promise(requestAnimationFrame));
+  await tab.untilDrawn();
   assert.equal(await trail(), before);
 });

@@ -3,20 +3,10 @@
 import assert from "node:assert/strict";
 import { setTimeout as sleep } from "node:timers/promises";
 import { withTab } from "./support/chromium.mjs";
+import { click, middleOf, middleOfCell, tap } from "./support/pointing.mjs";
 
-const desktop = { width: 1280, height: 900, deviceScaleFactor: 1, mobile: false };
-const phone = { width: 390, height: 844, deviceScaleFactor: 1, mobile: true };
-
-async function click(tab, spot, clickCount = 1) {
-  for (const type of ["mousePressed", "mouseReleased"]) {
-    await tab.send("Input.dispatchMouseEvent", { type, button: "left", clickCount, ...spot });
-  }
-}
-
-async function tap(tab, spot) {
-  await tab.send("Input.dispatchTouchEvent", { type: "touchStart", touchPoints: [spot] });
-  await tab.send("Input.dispatchTouchEvent", { type: "touchEnd", touchPoints: [] });
-}
+const desktop = { width: 1280, height: 900 };
+const phone = { width: 390, height: 844, mobile: true };
 
 // A hand moves a little between the two, and a finger more than a mouse.
 async function pressTwice(tab, press, { x, y }, pauseMs = 100) {
@@ -25,18 +15,13 @@ async function pressTwice(tab, press, { x, y }, pauseMs = 100) {
   await press(tab, { x: x + (press === tap ? 15 : 2), y }, 2);
 }
 
-const middleOf = (tab, selector) => tab.run((wanted) => {
-  const { x, y, width, height } = document.querySelector(wanted).getBoundingClientRect();
-  return { x: x + width / 2, y: y + height / 2 };
-}, selector);
-
 const paintedCount = (tab) =>
   tab.run(() => document.querySelector("#board .paint").getAttribute("d").split("M").length - 1);
 
 await withTab(process.env.SITE, async (tab) => {
-  await tab.send("Emulation.setDeviceMetricsOverride", desktop);
+  await tab.resize(desktop);
   await tab.visit("/");
-  for (const label of ["Cat", "Keep", "Fish", "Keep", "Rocket"]) await tab.click(label);
+  await tab.click("Cat", "Keep", "Fish", "Keep", "Rocket");
   const rocket = await paintedCount(tab);
   await tab.click("Shelf");
   await pressTwice(tab, click, await middleOf(tab, "[aria-label='Open Maze 2']"));
@@ -48,7 +33,7 @@ await withTab(process.env.SITE, async (tab) => {
   await tab.click("Undo");
   assert.equal(await paintedCount(tab), rocket);
 
-  await tab.send("Emulation.setDeviceMetricsOverride", phone);
+  await tab.resize(phone);
   await tab.send("Emulation.setTouchEmulationEnabled", { enabled: true });
   await tab.click("Shelf");
   const open = await middleOf(tab, "[aria-label='Open Maze 1']");
@@ -58,7 +43,7 @@ await withTab(process.env.SITE, async (tab) => {
   // The square that's now where Open was is blank.
   await sleep(1000);
   await tap(tab, open);
-  await tab.run(() => new Promise(requestAnimationFrame));
+  await tab.untilDrawn();
   assert.equal(await paintedCount(tab), 133);
 });
 
@@ -88,30 +73,29 @@ const controls = [
 ];
 
 // All that a press could have changed.
-const look = (tab) => tab.run(async () => {
-  for (let i = 0; i < 2; i++) await new Promise(requestAnimationFrame);
-  const all = (selector, read) => [...document.querySelectorAll(selector)].map(read);
-  return JSON.stringify([
-    all("#board path, #preview path", (path) => path.getAttribute("d")),
-    all("button", (button) => [button.textContent, button.ariaPressed, button.disabled]),
-    Object.keys(localStorage).sort(),
-    [document.activeElement.id, `${getSelection()}`],
-  ]);
-});
+async function look(tab) {
+  await tab.untilDrawn();
+  return tab.run(() => {
+    const all = (selector, read) => [...document.querySelectorAll(selector)].map(read);
+    return JSON.stringify([
+      all("#board path, #preview path", (path) => path.getAttribute("d")),
+      all("button", (button) => [button.textContent, button.ariaPressed, button.disabled]),
+      Object.keys(localStorage).sort(),
+      [document.activeElement.id, `${getSelection()}`],
+    ]);
+  });
+}
 
 // Whatever leads to Draw, and whatever on Draw comes under it, two presses do what one does.
 await withTab(process.env.SITE, async (tab) => {
-  await tab.send("Emulation.setDeviceMetricsOverride", desktop);
+  await tab.resize(desktop);
   await tab.visit("/");
-  for (const label of ["Fish", "Keep"]) await tab.click(label);
+  await tab.click("Fish", "Keep");
   await tab.see(".toast");
 
   // These are blank in every picture here, and aren't under the help.
-  const [own, blank] = await tab.run(() => [2.5, 17.5].map((row) => {
-    const onScreen = document.querySelector("#board").getScreenCTM();
-    const { x, y } = new DOMPoint(1.5, row).matrixTransform(onScreen);
-    return { x, y };
-  }));
+  const own = await middleOfCell(tab, "#board", [1, 2]);
+  const blank = await middleOfCell(tab, "#board", [1, 17]);
   await click(tab, own);
   await tab.click("Rocket");
   const spots = { "#board": blank };
@@ -131,7 +115,7 @@ await withTab(process.env.SITE, async (tab) => {
     await press(tab, { x: 1, y: 1 });
     await tab.visit(address);
     await tab.see("main");
-    for (const label of steps) await tab.click(label);
+    await tab.click(...steps);
     if (!selector) return spot;
     await tab.see(selector);
     await tab.run(() => document.getAnimations().forEach((animation) => animation.finish()));

@@ -40,7 +40,7 @@ async function expectPages(tab, paper, settings, expected) {
 
 await withTab(process.env.SITE, async (tab) => {
   await tab.visit("/");
-  for (const label of ["Cat", "Keep", "Fish", "Keep", "Print"]) await tab.click(label);
+  await tab.click("Cat", "Keep", "Fish", "Keep", "Print");
   for (const paper of ["letter", "a4"]) {
     const [maze, answer] = await print(tab, papers[paper]);
     assert.deepEqual([maze, answer].map(({ mazeWidth }) => Math.round(mazeWidth)), [186, 186]);
@@ -49,7 +49,7 @@ await withTab(process.env.SITE, async (tab) => {
   await typeHeading(tab, "main input[maxlength]", welcome);
   await expectPages(tab, "letter", { scale: 1.05 }, [mazePage(welcome), answerPage(welcome)]);
 
-  for (const label of ["Shelf", "Maze 1", "Maze 2", "Both sides"]) await tab.click(label);
+  await tab.click("Shelf", "Maze 1", "Maze 2", "Both sides");
   const said = await tab.run(() => document.querySelector("#booklet button").textContent);
   assert.equal(said, "Print two sheets");
   const scales = [0.5, 1, 1.05, 1.25, 2].map((scale) => ({ scale }));
@@ -88,9 +88,7 @@ await withTab(process.env.SITE, async (tab) => {
   }
 
   await tab.visit("/");
-  for (const label of ["Cat", "Keep", "Fish", "Keep", "Rocket", "Keep", "Print"]) {
-    await tab.click(label);
-  }
+  await tab.click("Cat", "Keep", "Fish", "Keep", "Rocket", "Keep", "Print");
 
   await typeHeading(tab, "main input[maxlength]", widest);
   await expectAtEverySetting([mazePage(widest), answerPage(widest)]);
@@ -98,7 +96,7 @@ await withTab(process.env.SITE, async (tab) => {
   await tab.click("Shelf");
   await typeHeading(tab, "#maze-1 input[maxlength]", widest);
   await typeHeading(tab, "#maze-3 input[maxlength]", welcome);
-  for (const label of ["Tick all", "Both sides"]) await tab.click(label);
+  await tab.click("Tick all", "Both sides");
   const mazes = [widest, usualHeading, welcome].map((text, i) => mazePage(text, `Maze ${i + 1}`));
   await expectAtEverySetting([...mazes, spacerPage, answersPage([1, 2, 3])]);
 

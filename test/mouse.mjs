@@ -4,28 +4,14 @@
 // have ended it.
 import assert from "node:assert/strict";
 import { withTab } from "./support/chromium.mjs";
+import { drag, hover, middleOfCell, press, release } from "./support/pointing.mjs";
 
-const press = { type: "mousePressed", button: "left", buttons: 1, clickCount: 1 };
-const drag = { type: "mouseMoved", button: "left", buttons: 1 };
-const release = { type: "mouseReleased", button: "left", buttons: 0, clickCount: 1 };
-const hover = { type: "mouseMoved", buttons: 0 };
-
-// Acts at the middle of a cell of an SVG.
-async function mouse(tab, action, svg, cell) {
-  const place = await tab.run(([selector, [x, y]]) => {
-    const onScreen = document.querySelector(selector).getScreenCTM();
-    const point = new DOMPoint(x + 0.5, y + 0.5).matrixTransform(onScreen);
-    return { x: point.x, y: point.y };
-  }, [svg, cell]);
-  await tab.send("Input.dispatchMouseEvent", { ...action, ...place });
+// What the board and the mazes show.
+async function look(tab) {
+  await tab.untilDrawn();
+  return tab.run(() =>
+    [...document.querySelectorAll("#board, #game, #preview")].map((svg) => svg.outerHTML).join());
 }
-
-// What the board and the mazes show, once any move that's still on its way has been drawn.
-const look = (tab) => tab.run(async () => {
-  for (let i = 0; i < 2; i++) await new Promise(requestAnimationFrame);
-  const drawings = [...document.querySelectorAll("#board, #game, #preview")];
-  return drawings.map((svg) => svg.outerHTML).join();
-});
 
 // All that can be dragged, on the cat's screens. The mouse is pressed at the first cell, loses its
 // release at the second, and goes on to the third.
@@ -37,18 +23,18 @@ const drags = {
 };
 
 await withTab(process.env.SITE, async (tab) => {
-  const window = { width: 1400, height: 900, deviceScaleFactor: 1, mobile: false };
-  await tab.send("Emulation.setDeviceMetricsOverride", window);
+  await tab.resize({ width: 1400, height: 900 });
   await tab.visit("/");
 
   async function outcome({ screen, svg, cells: [start, end, beyond] }, isReleased) {
-    for (const label of ["Draw", "Cat", screen]) await tab.click(label);
+    const at = (cell) => middleOfCell(tab, svg, cell);
+    await tab.click("Draw", "Cat", screen);
     await tab.see(svg);
     const before = await look(tab);
-    await mouse(tab, press, svg, start);
-    if (`${end}` !== `${start}`) await mouse(tab, drag, svg, end);
-    if (isReleased) await mouse(tab, release, svg, end);
-    await mouse(tab, hover, svg, beyond);
+    await press(tab, await at(start));
+    if (`${end}` !== `${start}`) await drag(tab, await at(end));
+    if (isReleased) await release(tab, await at(end));
+    await hover(tab, await at(beyond));
     const after = await look(tab);
     assert.ok(after !== before, "the drag did nothing");
     if (screen === "Solve") await tab.click("Start over");

@@ -40,7 +40,7 @@ try {
     await tab.see(boardAlone);
     await tab.click("Clear");
     await tab.see(".blank");
-    for (const label of ["Roomy", "Fish"]) await tab.click(label);
+    await tab.click("Roomy", "Fish");
     await tab.see("#preview");
   });
 } finally {

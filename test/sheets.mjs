@@ -40,10 +40,10 @@ await withTab(process.env.SITE, async (tab) => {
   await tab.see("#preview");
   await expectSheets(tab, [maze, answer], "the answer is in the preview");
 
-  for (const label of ["Fine", "Solve", "Hint"]) await tab.click(label);
+  await tab.click("Fine", "Solve", "Hint");
   await expectSheets(tab, [maze, answer], "a fine maze is partly solved");
 
-  for (const label of ["Print", "Heading"]) await tab.click(label);
+  await tab.click("Print", "Heading");
   await tab.send("Input.insertText", { text: "W".repeat(60) });
   await tab.see("input[maxlength='60']:not(:placeholder-shown)");
   await expectSheets(tab, [maze, answer], "the heading is as long as it can be");
@@ -62,17 +62,17 @@ await withTab(process.env.SITE, async (tab) => {
 await withTab(process.env.SITE, async (tab) => {
   await tab.visit("/");
   for (const picture of ["Cat", "Fish", "Rocket", "Dinosaur", "Umbrella", "Night sky"]) {
-    for (const label of [picture, "Keep"]) await tab.click(label);
+    await tab.click(picture, "Keep");
   }
 
   await tab.click("Shelf");
   await tab.see("#maze-6");
   await tab.click("Tick all");
   await expectBothSides(tab, { button: "Print four sheets", pageCount: 8 });
-  for (const label of ["Maze 5", "Maze 6"]) await tab.click(label);
+  await tab.click("Maze 5", "Maze 6");
   await expectBothSides(tab, { button: "Print three sheets", pageCount: 5 });
 
-  for (const label of ["Tick all", "Tick all", "Remove Maze 2"]) await tab.click(label);
+  await tab.click("Tick all", "Tick all", "Remove Maze 2");
   await tab.see("dialog[open]");
   await tab.run(() => document.querySelector("dialog .danger").click());
   await tab.see("#shelf:not(:has(#maze-2))");
@@ -90,13 +90,13 @@ await withTab(process.env.SITE, async (tab) => {
   await tab.click("Just the answers");
   await expectSheets(tab, [answers(4), answers(1)], "just the answers are chosen");
   await expectBothSides(tab, { button: "Print one sheet", pageCount: 2 });
-  for (const label of ["Mazes and answers", "Tick all", "Maze 4"]) await tab.click(label);
+  await tab.click("Mazes and answers", "Tick all", "Maze 4");
   await expectSheets(tab, [maze, answers(1)], "one is ticked");
   await expectBothSides(tab, { button: "Print two sheets", pageCount: 3, spacerAt: 1 });
 
-  for (const label of ["Solve Maze 1", "Hint"]) await tab.click(label);
+  await tab.click("Solve Maze 1", "Hint");
   await expectSheets(tab, [maze], "a kept maze is partly solved");
-  for (const label of ["Back to the shelf", "Both sides", "Solve Maze 4"]) await tab.click(label);
+  await tab.click("Back to the shelf", "Both sides", "Solve Maze 4");
   await expectSheets(tab, [maze], "a kept maze with a long heading is solved with the box on");
 });
 
@@ -109,11 +109,11 @@ await withTab(process.env.SITE, async (tab) => {
   const isFull = () => document.querySelector(".toasts").textContent.includes("shelf is full");
   for (let tries = 0; !await tab.run(isFull); tries++) {
     assert.ok(tries < 50, "the shelf never filled");
-    for (const label of ["Shuffle", "Keep"]) await tab.click(label);
+    await tab.click("Shuffle", "Keep");
   }
 
   await tab.visit("/");
-  for (const label of ["Shelf", "Tick all"]) await tab.click(label);
+  await tab.click("Shelf", "Tick all");
   const sheets = [...Array(40).fill(maze), ...Array(10).fill(answers(4))];
   await expectSheets(tab, sheets, "forty fine mazes are ticked", { letter: papers.letter });
   await expectBothSides(tab, { button: "Print 25 sheets", pageCount: 50 });

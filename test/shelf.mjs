@@ -23,7 +23,7 @@ async function keepAt({ moment, picture }) {
 }
 
 async function readShelf(tab) {
-  for (const label of ["Shelf", "Tick all"]) await tab.click(label);
+  await tab.click("Shelf", "Tick all");
   return tab.run(() => [...document.querySelectorAll("#printout .question")].map((sheet) => ({
     number: Number(sheet.querySelector(".mark").textContent.replace("Maze ", "")),
     walls: sheet.querySelector(".walls").getAttribute("d"),
@@ -52,7 +52,7 @@ await withTab(process.env.SITE, async (first) => {
   for (const tab of [first, second]) assert.deepEqual(await readShelf(tab), kept);
 
   // This gives the board a picture of her own, and then replaces it.
-  for (const label of ["Draw", "Clear"]) await first.click(label);
+  await first.click("Draw", "Clear");
   await first.run(() => document.querySelector("#board")
     .dispatchEvent(new KeyboardEvent("keydown", { key: " ", bubbles: true })));
   await first.click("Rocket");

@@ -11,7 +11,7 @@ const game = ["#game", ".zoomable-buttons", "aside .row button"];
 
 // Scrolls the highest of the parts to the top of the window, and measures them.
 async function measure(tab, parts, device) {
-  await tab.send("Emulation.setDeviceMetricsOverride", { ...device, deviceScaleFactor: 1 });
+  await tab.resize(device);
   return tab.run((selectors) => {
     const elements = selectors.map((selector) => document.querySelector(selector));
     const boxes = () => elements.map((element) => element.getBoundingClientRect());
@@ -48,7 +48,7 @@ await withTab(process.env.SITE, async (tab) => {
   }
 
   await tab.visit("/");
-  for (const label of ["Fish", "Keep"]) await tab.click(label);
+  await tab.click("Fish", "Keep");
   await tab.see(".toast");
   const link = await tab.run(() => `/?maze=${JSON.parse(localStorage.design)}`);
 
@@ -62,7 +62,7 @@ await withTab(process.env.SITE, async (tab) => {
     await tryWindows("the board", ["#board"], mobile);
     await tab.click("Solve");
     await tryWindows("Solve", game, mobile);
-    for (const label of ["Shelf", "Solve Maze 1"]) await tab.click(label);
+    await tab.click("Shelf", "Solve Maze 1");
     await tryWindows("a kept maze", game, mobile);
   }
 

@@ -72,18 +72,31 @@ async function openTab(sendToBrowser, origin) {
     }
   }
 
+  // A label only has to start with what's wanted.
+  const clickOn = (label) => until((wanted) => {
+    const control = [...document.querySelectorAll("button:enabled, label")]
+      .find((element) => (element.ariaLabel ?? element.textContent).startsWith(wanted));
+    control?.click();
+    return control !== undefined;
+  }, label);
+
   return {
     send,
     run,
     openAnother: () => openTab(sendToBrowser, origin),
     visit: (path) => send("Page.navigate", { url: origin + path }),
     see: (selector) => until((wanted) => document.querySelector(wanted) !== null, selector),
-    click: (label) => until((wanted) => {
-      const control = [...document.querySelectorAll("button:enabled, label")]
-        .find((element) => (element.ariaLabel ?? element.textContent).startsWith(wanted));
-      control?.click();
-      return control !== undefined;
-    }, label),
+    resize: ({ width, height, mobile = false }) =>
+      send("Emulation.setDeviceMetricsOverride", { width, height, mobile, deviceScaleFactor: 1 }),
+
+    async click(...labels) {
+      for (const label of labels) await clickOn(label);
+    },
+
+    // The first frame delivers any input that's still on its way, and by the second it's drawn.
+    untilDrawn: () => run(async () => {
+      for (let i = 0; i < 2; i++) await new Promise(requestAnimationFrame);
+    }),
   };
 }
 
