@@ -3,34 +3,17 @@
 // move every later one to the wrong side of the paper.
 import assert from "node:assert/strict";
 import { withTab } from "./support/chromium.mjs";
-import { lettersOf, papers, print } from "./support/pdf.mjs";
+import { papers, print } from "./support/pdf.mjs";
+import {
+  answerPage, answersPage, bookletButtonText, contentsOf, mazePage, spacerPage, typeHeading,
+  usualHeading, widestHeading,
+} from "./support/printing.mjs";
 
-const usualHeading = "What’s hiding in this maze?";
 const welcome = "WELCOME HOME GRANDMA AND GRANDPA, FROM EMMA AND WILLIAM";
-const widest = "W".repeat(60);
-const instructions =
-  "Go in at one arrow and find your way out at the other. Color in your path, and a picture appears.";
-
-const doors = ["entrance", "exit"];
-const page = (things, ...words) => ({ things, letters: lettersOf(words.join("")) });
-const mazePage = (heading, mark = "") => page(doors, heading, instructions, mark, "I found");
-const answerPage = (heading) => page(["route", ...doors], "The answer", heading);
-const spacerPage = page([], "The answers start on the next sheet.");
-const answersPage = (numbers) => page(
-  numbers.flatMap(() => ["route", ...doors]),
-  "The answers",
-  ...numbers.map((number) => `Answer ${number}`),
-);
-
-async function typeHeading(tab, selector, text) {
-  await tab.see(selector);
-  await tab.run((field) => document.querySelector(field).select(), selector);
-  await tab.send("Input.insertText", { text });
-}
 
 async function expectPages(tab, paper, settings, expected) {
   const printed = await print(tab, papers[paper], settings);
-  const pages = printed.map(({ things, letters }) => ({ things, letters }));
+  const pages = printed.map(contentsOf);
   assert.deepEqual({ paper, settings, pages }, { paper, settings, pages: expected });
 
   // A page mustn't fit by squeezing its maze away. The smallest is a booklet's answer at 50%.
@@ -46,17 +29,15 @@ await withTab(process.env.SITE, async (tab) => {
     assert.deepEqual([maze, answer].map(({ mazeWidth }) => Math.round(mazeWidth)), [186, 186]);
   }
 
-  await typeHeading(tab, "main input[maxlength]", welcome);
+  await typeHeading(tab, welcome);
   await expectPages(tab, "letter", { scale: 1.05 }, [mazePage(welcome), answerPage(welcome)]);
 
   await tab.click("Shelf", "Maze 1", "Maze 2", "Both sides");
-  const said = await tab.run(() => document.querySelector("#booklet button").textContent);
-  assert.equal(said, "Print two sheets");
+  assert.equal(await bookletButtonText(tab), "Print two sheets");
   const scales = [0.5, 1, 1.05, 1.25, 2].map((scale) => ({ scale }));
-  for (const heading of [welcome, widest]) {
-    await typeHeading(tab, "#maze-1 input[maxlength]", heading);
-    const pages =
-      [mazePage(heading, "Maze 1"), mazePage(usualHeading, "Maze 2"), answersPage([1, 2])];
+  for (const heading of [welcome, widestHeading]) {
+    await typeHeading(tab, heading, 1);
+    const pages = [mazePage(heading, 1), mazePage(usualHeading, 2), answersPage([1, 2])];
     for (const paper of ["letter", "a4"]) {
       for (const settings of [...scales, { margin: "0.75in" }, { margin: "1in" }]) {
         await expectPages(tab, paper, settings, pages);
@@ -89,15 +70,14 @@ await withTab(process.env.SITE, async (tab) => {
 
   await tab.visit("/");
   await tab.click("Cat", "Keep", "Fish", "Keep", "Rocket", "Keep", "Print");
-
-  await typeHeading(tab, "main input[maxlength]", widest);
-  await expectAtEverySetting([mazePage(widest), answerPage(widest)]);
+  await typeHeading(tab, widestHeading);
+  await expectAtEverySetting([mazePage(widestHeading), answerPage(widestHeading)]);
 
   await tab.click("Shelf");
-  await typeHeading(tab, "#maze-1 input[maxlength]", widest);
-  await typeHeading(tab, "#maze-3 input[maxlength]", welcome);
+  await typeHeading(tab, widestHeading, 1);
+  await typeHeading(tab, welcome, 3);
   await tab.click("Tick all", "Both sides");
-  const mazes = [widest, usualHeading, welcome].map((text, i) => mazePage(text, `Maze ${i + 1}`));
+  const mazes = [widestHeading, usualHeading, welcome].map((text, i) => mazePage(text, i + 1));
   await expectAtEverySetting([...mazes, spacerPage, answersPage([1, 2, 3])]);
 
   // The last page is the only one here, so it's also the one that could leave an empty side.

@@ -1,18 +1,20 @@
 #!/usr/bin/env node
-// Prints the built page to a PDF, and looks at what's on each sheet.
+// Prints the built page to a PDF, and looks at what's on each page.
 import assert from "node:assert/strict";
 import { isDeepStrictEqual } from "node:util";
 import { withTab } from "./support/chromium.mjs";
 import { papers, print } from "./support/pdf.mjs";
+import {
+  answerPage, answersPage, bookletButtonText, contentsOf, mazePage, spacerPage, typeHeading,
+  usualHeading, widestHeading,
+} from "./support/printing.mjs";
 
-const maze = ["entrance", "exit"];
-const answer = ["route", "entrance", "exit"];
-const answers = (count) => Array(count).fill(answer).flat();
+const mazeAndAnswer = (heading) => [mazePage(heading), answerPage(heading)];
 
-async function expectSheets(tab, expected, when, sizes = papers) {
+async function expectPages(tab, expected, when, sizes = papers) {
   for (const [paper, size] of Object.entries(sizes)) {
-    const sheets = (await print(tab, size)).map((page) => page.things);
-    assert.deepEqual({ when, paper, sheets }, { when, paper, sheets: expected });
+    const pages = (await print(tab, size)).map(contentsOf);
+    assert.deepEqual({ when, paper, pages }, { when, paper, pages: expected });
   }
 }
 
@@ -22,14 +24,16 @@ async function expectBothSides(tab, { button, pageCount, spacerAt }) {
   for (const paper of ["a4", "letter"]) {
     const oneSided = await print(tab, papers[paper]);
     await tab.click("Both sides of the paper");
-    const said = await tab.run(() => document.querySelector("#booklet button").textContent);
+    const said = await bookletButtonText(tab);
     const pages = await print(tab, papers[paper]);
     await tab.click("Both sides of the paper");
     assert.deepEqual([paper, said, pages.length], [paper, button, pageCount]);
-    if (spacerAt !== undefined) assert.deepEqual(pages.splice(spacerAt, 1)[0].things, []);
+    if (spacerAt !== undefined) {
+      assert.deepEqual(pages.splice(spacerAt, 1).map(contentsOf), [spacerPage]);
+    }
 
     // A PDF's coordinates count from the top of the first page, so the spacer shifts those after it.
-    const drawn = (page, i) => i >= spacerAt ? [page.things, page.letters] : page.commands;
+    const drawn = (page, i) => i >= spacerAt ? contentsOf(page) : page.commands;
     const areSame = isDeepStrictEqual(pages.map(drawn), oneSided.map(drawn));
     assert.ok(areSame, `${button}: the box changed a page on ${paper}`);
   }
@@ -38,25 +42,24 @@ async function expectBothSides(tab, { button, pageCount, spacerAt }) {
 await withTab(process.env.SITE, async (tab) => {
   await tab.visit("/");
   await tab.see("#preview");
-  await expectSheets(tab, [maze, answer], "the answer is in the preview");
+  await expectPages(tab, mazeAndAnswer(usualHeading), "the answer is in the preview");
 
   await tab.click("Fine", "Solve", "Hint");
-  await expectSheets(tab, [maze, answer], "a fine maze is partly solved");
+  await expectPages(tab, mazeAndAnswer(usualHeading), "a fine maze is partly solved");
 
-  await tab.click("Print", "Heading");
-  await tab.send("Input.insertText", { text: "W".repeat(60) });
-  await tab.see("input[maxlength='60']:not(:placeholder-shown)");
-  await expectSheets(tab, [maze, answer], "the heading is as long as it can be");
+  await tab.click("Print");
+  await typeHeading(tab, widestHeading);
+  await expectPages(tab, mazeAndAnswer(widestHeading), "the heading is as long as it can be");
 
   await tab.click("Help");
   await tab.see("dialog[open]");
-  await expectSheets(tab, [maze, answer], "the help is open");
+  await expectPages(tab, mazeAndAnswer(widestHeading), "the help is open");
   await tab.click("Got it");
 
   await tab.click("Just the maze");
-  await expectSheets(tab, [maze], "just the maze is chosen");
+  await expectPages(tab, [mazePage(widestHeading)], "just the maze is chosen");
   await tab.click("Just the answer");
-  await expectSheets(tab, [answer], "just the answer is chosen");
+  await expectPages(tab, [answerPage(widestHeading)], "just the answer is chosen");
 });
 
 await withTab(process.env.SITE, async (tab) => {
@@ -76,28 +79,29 @@ await withTab(process.env.SITE, async (tab) => {
   await tab.see("dialog[open]");
   await tab.run(() => document.querySelector("dialog .danger").click());
   await tab.see("#shelf:not(:has(#maze-2))");
-  await expectSheets(tab, [maze, answer], "nothing is ticked");
+  await expectPages(tab, mazeAndAnswer(usualHeading), "nothing is ticked");
 
-  await tab.run(() => document.querySelector("#maze-4 input[maxlength]").focus());
-  await tab.send("Input.insertText", { text: "W".repeat(60) });
+  await typeHeading(tab, widestHeading, 4);
   await tab.click("Tick all");
-  const fiveMazes = Array(5).fill(maze);
-  await expectSheets(tab, [...fiveMazes, answers(4), answers(1)], "five are ticked");
+  const keptMaze = (number) => mazePage(number === 4 ? widestHeading : usualHeading, number);
+  const mazes = [1, 3, 4, 5, 6].map(keptMaze);
+  const answers = [[1, 3, 4, 5], [6]].map(answersPage);
+  await expectPages(tab, [...mazes, ...answers], "five are ticked");
   await expectBothSides(tab, { button: "Print four sheets", pageCount: 8, spacerAt: 5 });
   await tab.click("Just the mazes");
-  await expectSheets(tab, fiveMazes, "just the mazes are chosen");
+  await expectPages(tab, mazes, "just the mazes are chosen");
   await expectBothSides(tab, { button: "Print three sheets", pageCount: 5 });
   await tab.click("Just the answers");
-  await expectSheets(tab, [answers(4), answers(1)], "just the answers are chosen");
+  await expectPages(tab, answers, "just the answers are chosen");
   await expectBothSides(tab, { button: "Print one sheet", pageCount: 2 });
   await tab.click("Mazes and answers", "Tick all", "Maze 4");
-  await expectSheets(tab, [maze, answers(1)], "one is ticked");
+  await expectPages(tab, [keptMaze(4), answersPage([4])], "one is ticked");
   await expectBothSides(tab, { button: "Print two sheets", pageCount: 3, spacerAt: 1 });
 
   await tab.click("Solve Maze 1", "Hint");
-  await expectSheets(tab, [maze], "a kept maze is partly solved");
+  await expectPages(tab, [keptMaze(1)], "a kept maze is partly solved");
   await tab.click("Back to the shelf", "Both sides", "Solve Maze 4");
-  await expectSheets(tab, [maze], "a kept maze with a long heading is solved with the box on");
+  await expectPages(tab, [keptMaze(4)], "one with a long heading is solved with the box on");
 });
 
 // The largest booklet that there can be.
@@ -114,7 +118,11 @@ await withTab(process.env.SITE, async (tab) => {
 
   await tab.visit("/");
   await tab.click("Shelf", "Tick all");
-  const sheets = [...Array(40).fill(maze), ...Array(10).fill(answers(4))];
-  await expectSheets(tab, sheets, "forty fine mazes are ticked", { letter: papers.letter });
+  const numbers = Array.from({ length: 40 }, (_, i) => i + 1);
+  const pages = [
+    ...numbers.map((number) => mazePage(usualHeading, number)),
+    ...Array.from({ length: 10 }, (_, i) => answersPage(numbers.slice(4 * i, 4 * i + 4))),
+  ];
+  await expectPages(tab, pages, "forty fine mazes are ticked", { letter: papers.letter });
   await expectBothSides(tab, { button: "Print 25 sheets", pageCount: 50 });
 });
