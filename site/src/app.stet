@@ -10,11 +10,13 @@ import ./binding
 import ./booklet_panel { BookletSheets }
 import ./building { Builder, RealBuilder }
 import ./draw { DrawScreen }
+import ./heading
 import ./keeping
 import ./kept_game { KeptGame, KeptPrintout }
 import ./keys
+import ./paper { Printout, Sheets }
 import ./place { Screen }
-import ./printing { PrintScreen, Printout, Sheets }
+import ./print_screen { ChosenSheets, PrintScreen }
 import ./rules/code
 import ./rules/design { Design }
 import ./sharing { CopyLink }
@@ -101,7 +103,7 @@ view MakerPrintout() {
   } else if place.screen == :shelf and not binding.ticked.is_empty() {
     <Printout><BookletSheets/></Printout>
   } else if studio.puzzle is some(puzzle) {
-    <Printout><Sheets puzzle={puzzle} title={printing.heading} shown={printing.pages}/></Printout>
+    <Printout><ChosenSheets puzzle={puzzle}/></Printout>
   }
 }
 
@@ -129,7 +131,7 @@ view GuestPage() {
         <button on.click={Window.print()}><Icon name={icons.printer}/>"Print this maze"</button>
       </SolveScreen>
     </main>
-    <Printout><Sheets puzzle={puzzle} title={printing.usual_heading} shown={:maze}/></Printout>
+    <Printout><Sheets puzzle={puzzle} title={heading.usual} shown={:maze}/></Printout>
   } else {
     <main class="empty">
       <p role="alert">

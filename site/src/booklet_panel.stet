@@ -1,7 +1,9 @@
 // The part of the shelf's screen that sets up the booklet, and the booklet's sheets.
 import ./binding
+import ./heading
 import ./keeping
-import ./printing { AnswerSheet, BareSheet, MazeSheet, Pages, PrintButton, Proofs, SpacerSheet }
+import ./paper { AnswerSheet, BareSheet, MazeSheet, Proofs, SpacerSheet }
+import ./printing { Pages, PrintButton }
 import ./rules/booklet { Side }
 
 pub view BookletPanel() {
@@ -76,6 +78,6 @@ view BookletSide(side: Side) {
 
 view KeptSheet(number: Int) {
   if binding.puzzles.get(number) is some(puzzle) and keeping.shelf.get(number) is some(kept) {
-    <MazeSheet puzzle={puzzle} title={printing.title_for(kept.heading)} number={number}/>
+    <MazeSheet puzzle={puzzle} title={heading.as_printed(kept.heading)} number={number}/>
   }
 }

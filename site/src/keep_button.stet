@@ -1,8 +1,8 @@
 // Keep, on the drawing screen.
 import icons { Icon }
 import widgets/toasts
+import ./heading
 import ./keeping
-import ./printing
 import ./rules/shelf { Refusal, capacity }
 import ./studio
 
@@ -21,7 +21,7 @@ action keep_board() {
 fn keep_preview() -> Int {
   if studio.design.is_blank() { fail Refusal.blank }
   puzzle = studio.puzzle else fail Refusal.no_maze
-  await keeping.keep(puzzle, printing.typed_heading)
+  await keeping.keep(puzzle, heading.typed)
 }
 
 table explain(refusal: Refusal) -> Text {

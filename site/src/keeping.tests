@@ -1,6 +1,9 @@
 import random
 import test_tabs { css, open_tab, role, wait }
-import ./hands { click_each, heading_field, keep_pictures, open_saved, painted, press_keep, remove_maze, shelved, type_heading, walls_of }
+import ./hands {
+  click_each, heading_field, keep_pictures, open_saved, painted, press_keep, remove_maze, shelved,
+  type_heading, walls_of,
+}
 import ./reading { DrawnMaze, cells_drawn, maze_drawn }
 import ./rules/code
 import ./rules/pictures { Picture }

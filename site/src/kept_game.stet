@@ -1,8 +1,9 @@
 // Solving a kept maze, which leaves the board alone.
 import icons { Icon }
+import ./heading
 import ./keeping
+import ./paper { MazeSheet, Printout }
 import ./place
-import ./printing { MazeSheet, Printout }
 import ./sharing { CopyLink }
 import ./solve { SolveScreen }
 
@@ -50,7 +51,7 @@ pub view KeptGame() {
 pub view KeptPrintout() {
   if @kept is some(kept) and @puzzle is some(puzzle) {
     <Printout>
-      <MazeSheet puzzle={puzzle} title={printing.title_for(kept.heading)} number={place.kept_maze}/>
+      <MazeSheet puzzle={puzzle} title={heading.as_printed(kept.heading)} number={place.kept_maze}/>
     </Printout>
   }
 }

@@ -4,9 +4,9 @@ import widgets/dialog
 import widgets/toasts
 import ./binding
 import ./booklet_panel { BookletPanel }
+import ./heading { HeadingField }
 import ./keeping
 import ./kept_game
-import ./printing { HeadingField }
 import ./remembering
 import ./rules/design { Design, board }
 import ./rules/paths
@@ -90,7 +90,7 @@ view Card(entry: Entry, on.open: Design) {
       </div>
       <HeadingField
         aria-label="Heading of Maze {entry.number}"
-        typed={kept.heading}
+        text={kept.heading}
         on.retype={@is_heading_refused = not keeping.set_heading(entry.number, value)}
       />
       if @is_heading_refused {

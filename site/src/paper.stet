@@ -1,0 +1,64 @@
+// What can be printed on one side of a sheet, and the two places where that's drawn.
+import ./maze_art { MazeArt }
+import ./printing { Pages }
+import ./rules/puzzle { Puzzle }
+
+// Sheets as they're previewed on the screen.
+pub view Proofs(children: view(), are_small: Bool = false) {
+  <div class="proofs" class.many={are_small}>children()</div>
+}
+
+// This is all that shows on paper, so the browser's own Print works from any screen.
+pub view Printout(children: view()) { <div id="printout">children()</div> }
+
+pub view Sheets(puzzle: Puzzle, title: Str, shown: Pages) {
+  if shown.has_maze { <MazeSheet puzzle={puzzle} title={title}/> }
+  if shown.has_answer {
+    <article class="paper answer">
+      <h3>"The answer"</h3>
+      <p>{title}</p>
+      <MazeArt puzzle={puzzle} trail={puzzle.maze.route} role="img" aria-label="The answer"/>
+    </article>
+  }
+}
+
+// A kept maze's number shares the last line, so that it takes no room from the maze. It comes
+// first, in a box, where it can't be read as the end of "I found".
+pub view MazeSheet(puzzle: Puzzle, title: Str, number: Int? = none) {
+  <article class="paper question">
+    <h3>{title}</h3>
+    <p>
+      "Go in at one arrow and find your way out at the other. Color in your path, and a picture appears."
+    </p>
+    <MazeArt puzzle={puzzle} trail={[]} role="img" aria-label="The maze"/>
+    <div class.numbered={number is not none}>
+      if number is some(kept_as) { <b class="mark">"Maze {kept_as}"</b> }
+      <p class="guess">"I found" <span></span></p>
+    </div>
+  </article>
+}
+
+// The back of a booklet's last maze. It has a line on it, since a printer may skip an empty page.
+pub view SpacerSheet() {
+  <article class="paper"><p>"The answers start on the next sheet."</p></article>
+}
+
+// A back that nothing is printed on, for the preview.
+pub view BareSheet() {
+  <div class="paper" role="img" aria-label="Nothing is printed here"></div>
+}
+
+// Up to four of a booklet's answers, each with its maze's number.
+pub view AnswerSheet(answers: [(Int, Puzzle)]) {
+  <article class="paper answers">
+    <h3>"The answers"</h3>
+    <div class="quarters">
+      for (number, puzzle) in answers key number {
+        <figure>
+          <figcaption class="mark">"Answer {number}"</figcaption>
+          <MazeArt puzzle={puzzle} trail={puzzle.maze.route} role="img" aria-label="The answer"/>
+        </figure>
+      }
+    </div>
+  </article>
+}
