@@ -2,7 +2,7 @@
 import storage
 import ./keeping
 import ./printing { Pages }
-import ./rules/booklet { Booklet, sheets_for }
+import ./rules/booklet { sheets_for }
 import ./rules/design { Design }
 import ./rules/plan { Plan }
 
@@ -34,12 +34,9 @@ pub live puzzles = Map.of(
 
 pub live left_out = @ticked.filter(number => not @puzzles.has(number))
 
-live booklet =
-  Booklet.of(@ticked.filter(number => @puzzles.has(number)), @pages.has_maze, @pages.has_answer)
-
+pub live booklet = @pages.booklet_of(@ticked.filter(number => @puzzles.has(number)))
 pub live sides = @booklet.sides(@is_two_sided)
 pub live sheets = sheets_for(@sides, @is_two_sided)
-pub live printer_setting = @booklet.setting_needed(@is_two_sided)
 
 pub fn tick(number: Int, is_ticked: Bool) {
   if is_ticked { @ticks.add(number) } else { @ticks.swap_remove(number) }

@@ -1,29 +1,14 @@
 // The part of the shelf's screen that sets up the booklet, and the booklet's sheets.
 import ./binding
-import ./heading
-import ./keeping
-import ./paper { AnswerSheet, BareSheet, MazeSheet, Proofs, SpacerSheet }
-import ./printing { Pages, PrintButton }
+import ./paper { AnswerSheet, BareSheet, KeptSheet, Proofs, SpacerSheet }
+import ./printing { PrintButton, WhatToPrint }
 import ./rules/booklet { Side }
 
 pub view BookletPanel() {
   <section id="booklet" aria-label="The booklet">
     <form id="booklet-form" tabindex="-1" on.submit={Window.print()}>
       <h2>"The booklet"</h2>
-      <fieldset>
-        <legend>"What to print"</legend>
-        for choice in Pages.all {
-          <label>
-            <input
-              type="radio"
-              name="booklet-pages"
-              checked={choice == binding.pages}
-              on.change={binding.choose(choice)}
-            />
-            {choice.booklet_label}
-          </label>
-        }
-      </fieldset>
+      <WhatToPrint chosen={binding.pages} is_for_booklet={true} on.choose={binding.choose(value)}/>
       <label>
         <input
           type="checkbox"
@@ -32,7 +17,7 @@ pub view BookletPanel() {
         />
         "Both sides of the paper"
       </label>
-      <PrintButton sheet_count={binding.sheets.size} setting={binding.printer_setting}/>
+      <PrintButton booklet={binding.booklet} is_two_sided={binding.is_two_sided}/>
       if binding.ticked.is_empty() { <p class="muted">"Tick the mazes that you want in it."</p> }
       for number in binding.left_out {
         <p class="trouble" role="alert">
@@ -68,16 +53,12 @@ pub view BookletSheets() {
 
 view BookletSide(side: Side) {
   match side {
-    :maze(number) => <KeptSheet number={number}/>
+    :maze(number) => if binding.puzzles.get(number) is some(puzzle) {
+      <KeptSheet number={number} puzzle={puzzle}/>
+    }
     :spacer => <SpacerSheet/>
     :answers(numbers) => <AnswerSheet
       answers={numbers.filter_map(number => (number, try binding.puzzles.get(number)))}
     />
-  }
-}
-
-view KeptSheet(number: Int) {
-  if binding.puzzles.get(number) is some(puzzle) and keeping.shelf.get(number) is some(kept) {
-    <MazeSheet puzzle={puzzle} title={heading.as_printed(kept.heading)} number={number}/>
   }
 }

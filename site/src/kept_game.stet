@@ -1,8 +1,7 @@
 // Solving a kept maze, which leaves the board alone.
 import icons { Icon }
-import ./heading
 import ./keeping
-import ./paper { MazeSheet, Printout }
+import ./paper { KeptSheet, Printout }
 import ./place
 import ./sharing { CopyLink }
 import ./solve { SolveScreen }
@@ -49,9 +48,7 @@ pub view KeptGame() {
 }
 
 pub view KeptPrintout() {
-  if @kept is some(kept) and @puzzle is some(puzzle) {
-    <Printout>
-      <MazeSheet puzzle={puzzle} title={heading.as_printed(kept.heading)} number={place.kept_maze}/>
-    </Printout>
+  if place.kept_maze is some(number) and @puzzle is some(puzzle) {
+    <Printout><KeptSheet number={number} puzzle={puzzle}/></Printout>
   }
 }

@@ -1,4 +1,6 @@
 // What can be printed on one side of a sheet, and the two places where that's drawn.
+import ./heading
+import ./keeping
 import ./maze_art { MazeArt }
 import ./printing { Pages }
 import ./rules/puzzle { Puzzle }
@@ -22,9 +24,16 @@ pub view Sheets(puzzle: Puzzle, title: Str, shown: Pages) {
   }
 }
 
+// A kept maze has its own heading and its number, whether it's in the booklet or by itself.
+pub view KeptSheet(number: Int, puzzle: Puzzle) {
+  kept = keeping.shelf.get(number) else return
+
+  <MazeSheet puzzle={puzzle} title={heading.as_printed(kept.heading)} number={number}/>
+}
+
 // A kept maze's number shares the last line, so that it takes no room from the maze. It comes
 // first, in a box, where it can't be read as the end of "I found".
-pub view MazeSheet(puzzle: Puzzle, title: Str, number: Int? = none) {
+view MazeSheet(puzzle: Puzzle, title: Str, number: Int? = none) {
   <article class="paper question">
     <h3>{title}</h3>
     <p>

@@ -1,10 +1,14 @@
 // The screen that sets up the printing of the board's maze.
 import ./heading { HeadingField }
 import ./paper { Proofs, Sheets }
-import ./printing { Pages, PrintButton }
+import ./printing { Pages, PrintButton, WhatToPrint }
 import ./rules/puzzle { Puzzle }
 
 var pages = Pages.both
+
+// The board's maze takes the same paper as a booklet of one. Any number will do, since none is
+// printed.
+live booklet = @pages.booklet_of([1])
 
 pub view PrintScreen(puzzle: Puzzle) {
   <div class="print-room">
@@ -15,24 +19,8 @@ pub view PrintScreen(puzzle: Puzzle) {
         <HeadingField text={heading.typed} on.retype={heading.retype(value)}/>
         <small>"Don’t give the picture away!"</small>
       </label>
-      <fieldset>
-        <legend>"What to print"</legend>
-        for choice in Pages.all {
-          <label>
-            <input
-              type="radio"
-              name="pages"
-              checked={choice == @pages}
-              on.change={@pages = choice}
-            />
-            {choice.label}
-          </label>
-        }
-      </fieldset>
-      <PrintButton
-        sheet_count={if @pages == :both { 2 } else { 1 }}
-        setting={if @pages == :both { :one_sided } else { none }}
-      />
+      <WhatToPrint chosen={@pages} on.choose={@pages = value}/>
+      <PrintButton booklet={@booklet} is_two_sided={false}/>
     </form>
     <Proofs><ChosenSheets puzzle={puzzle}/></Proofs>
   </div>
