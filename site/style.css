@@ -35,7 +35,8 @@
   :root, body { background: light-dark(#faf4e8, #1c1917); }
 }
 
-.sheet {
+/* The card on the screen that holds the board or a maze. */
+.drawing-card {
   border-radius: var(--radius);
   background: var(--paper);
   box-shadow: var(--lift);

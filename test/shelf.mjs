@@ -24,9 +24,9 @@ async function keepAt({ moment, picture }) {
 
 async function readShelf(tab) {
   await tab.click("Shelf", "Tick all");
-  return tab.run(() => [...document.querySelectorAll("#printout .question")].map((sheet) => ({
-    number: Number(sheet.querySelector(".mark").textContent.replace("Maze ", "")),
-    walls: sheet.querySelector(".walls").getAttribute("d"),
+  return tab.run(() => [...document.querySelectorAll("#printout .question")].map((side) => ({
+    number: Number(side.querySelector(".mark").textContent.replace("Maze ", "")),
+    walls: side.querySelector(".walls").getAttribute("d"),
   })));
 }
 

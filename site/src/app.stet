@@ -7,16 +7,16 @@ import widgets/tabs
 import widgets/toasts
 import widgets/tooltips
 import ./binding
-import ./booklet_panel { BookletSheets }
+import ./booklet_panel { BookletSides }
 import ./building { Builder, RealBuilder }
 import ./draw { DrawScreen }
 import ./heading
 import ./keeping
 import ./kept_game { KeptGame, KeptPrintout }
 import ./keys
-import ./paper { Printout, Sheets }
+import ./paper { LooseSides, Printout }
 import ./place { Screen }
-import ./print_screen { ChosenSheets, PrintScreen }
+import ./print_screen { ChosenSides, PrintScreen }
 import ./rules/code
 import ./rules/design { Design }
 import ./sharing { CopyLink }
@@ -101,9 +101,9 @@ view MakerPrintout() {
   if kept_game.is_on {
     <KeptPrintout/>
   } else if place.screen == :shelf and not binding.ticked.is_empty() {
-    <Printout><BookletSheets/></Printout>
+    <Printout><BookletSides/></Printout>
   } else if studio.puzzle is some(puzzle) {
-    <Printout><ChosenSheets puzzle={puzzle}/></Printout>
+    <Printout><ChosenSides puzzle={puzzle}/></Printout>
   }
 }
 
@@ -131,7 +131,7 @@ view GuestPage() {
         <button on.click={Window.print()}><Icon name={icons.printer}/>"Print this maze"</button>
       </SolveScreen>
     </main>
-    <Printout><Sheets puzzle={puzzle} title={heading.usual} shown={:maze}/></Printout>
+    <Printout><LooseSides puzzle={puzzle} title={heading.usual} shown={:maze}/></Printout>
   } else {
     <main class="empty">
       <p role="alert">

@@ -55,7 +55,7 @@ test "each maze's trail, and the heading, are as they were left each time the pa
       tab.visit("/")
       click_each(tab, ["Draw", if game == :own_cat { "Cat" } else { "Fish" }, "Print"])
 
-      expect tab.texts(css(".proofs .question h3")) == [heading]
+      expect tab.texts(css(".print-preview .question h3")) == [heading]
       if deed == :type_heading {
         heading = "For Mia {i}"
         tab.type(heading_field, heading)

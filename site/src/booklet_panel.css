@@ -9,7 +9,7 @@ form:focus { outline: none; }
 h2 { font-size: 1.6rem; }
 .trouble { color: var(--primary-text); }
 
-/* A sheet takes the places of two pages in the preview's grid. */
+/* A sheet takes the places of two sides in the preview's grid. */
 .two-sides {
   display: grid;
   grid-column: span 2;

@@ -1,6 +1,6 @@
-// The part of the shelf's screen that sets up the booklet, and the booklet's sheets.
+// The part of the shelf's screen that sets up the booklet, and the booklet's sides.
 import ./binding
-import ./paper { AnswerSheet, BareSheet, KeptSheet, Proofs, SpacerSheet }
+import ./paper { BareSide, BookletAnswersSide, KeptMazeSide, PrintPreview, SpacerSide }
 import ./printing { PrintButton, WhatToPrint }
 import ./rules/booklet { Side }
 
@@ -25,9 +25,9 @@ pub view BookletPanel() {
         </p>
       }
     </form>
-    <Proofs are_small={true}>
-      if binding.is_two_sided { <TwoSidedSheets/> } else { <BookletSheets/> }
-    </Proofs>
+    <PrintPreview are_small={true}>
+      if binding.is_two_sided { <TwoSidedSheets/> } else { <BookletSides/> }
+    </PrintPreview>
   </section>
 }
 
@@ -41,23 +41,23 @@ view TwoSidedSheets() {
       </figure>
       <figure>
         <figcaption>"Sheet {i + 1}, back"</figcaption>
-        if sheet.back is some(back) { <BookletSide side={back}/> } else { <BareSheet/> }
+        if sheet.back is some(back) { <BookletSide side={back}/> } else { <BareSide/> }
       </figure>
     </div>
   }
 }
 
-pub view BookletSheets() {
+pub view BookletSides() {
   for side in binding.sides key side { <BookletSide side={side}/> }
 }
 
 view BookletSide(side: Side) {
   match side {
     :maze(number) => if binding.puzzles.get(number) is some(puzzle) {
-      <KeptSheet number={number} puzzle={puzzle}/>
+      <KeptMazeSide number={number} puzzle={puzzle}/>
     }
-    :spacer => <SpacerSheet/>
-    :answers(numbers) => <AnswerSheet
+    :spacer => <SpacerSide/>
+    :answers(numbers) => <BookletAnswersSide
       answers={numbers.filter_map(number => (number, try binding.puzzles.get(number)))}
     />
   }

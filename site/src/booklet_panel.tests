@@ -12,7 +12,7 @@ const both_sides = "Both sides of the paper"
 const advice =
   "Choose two-sided printing in the printer’s own dialog. This page can’t do that for you."
 
-// What each sheet is marked with, in the preview or on paper.
+// What each side is marked with, in the preview or on paper.
 fn marks(tab: BrowserTab, place: Str) -> List<Text> {
   List.filled_by(
     tab.count(css("{place} .paper")),
@@ -21,7 +21,7 @@ fn marks(tab: BrowserTab, place: Str) -> List<Text> {
 }
 
 fn expect_sheets(tab: BrowserTab, button: Str, sheets: List<Text>) {
-  expect tab.is_enabled(button) and marks(tab, ".proofs") == sheets
+  expect tab.is_enabled(button) and marks(tab, ".print-preview") == sheets
   on_paper(tab, () => {
     expect marks(tab, "#printout") == sheets and not tab.is_visible("Your shelf")
   })
@@ -51,7 +51,7 @@ test "the ticked mazes come first, by number, and then their answers, four to a 
   tab = open_tab("/")
   keep_pictures(tab, Picture.all.map(picture => picture.label))
   remove_maze(tab, 2)
-  expect tab.is_disabled("Print the booklet") and marks(tab, ".proofs") == []
+  expect tab.is_disabled("Print the booklet") and marks(tab, ".print-preview") == []
   tab.type("Heading of Maze 4", "For Saturday")
   tab.click("Tick all")
   mazes: List<Text> = ["Maze 1", "Maze 3", "Maze 4", "Maze 5", "Maze 6"]
@@ -84,12 +84,12 @@ test "each sheet has the walls that were kept, and each answer is the way throug
   tab.click("Rocket")
   tab.reload()
   click_each(tab, ["Shelf", "Tick all"])
-  for place in [".proofs", "#printout"] {
+  for place in [".print-preview", "#printout"] {
     for i, (walls, route) in previews {
-      sheet = "{place} .question:nth-child({i + 1})"
+      side = "{place} .question:nth-child({i + 1})"
       answer = "{place} .answers figure:nth-child({i + 1})"
-      expect maze_drawn(tab, sheet) == walls and maze_drawn(tab, answer) == walls
-      expect cells_drawn(tab, "{sheet} .trail") + cells_drawn(tab, "{sheet} .picture") == []
+      expect maze_drawn(tab, side) == walls and maze_drawn(tab, answer) == walls
+      expect cells_drawn(tab, "{side} .trail") + cells_drawn(tab, "{side} .picture") == []
       expect cells_drawn(tab, "{answer} .trail") == route and walls.solve(route[0]) == route
     }
   }
@@ -97,11 +97,11 @@ test "each sheet has the walls that were kept, and each answer is the way throug
   tab.click(both_sides)
   for i, (walls, route) in previews {
     previewed = ".two-sides:nth-child({i / 2 + 1}) > figure:nth-child({i % 2 + 1})"
-    for sheet in [previewed, "#printout .question:nth-child({i + 1})"] {
-      expect maze_drawn(tab, sheet) == walls and cells_drawn(tab, "{sheet} .trail") == []
+    for side in [previewed, "#printout .question:nth-child({i + 1})"] {
+      expect maze_drawn(tab, side) == walls and cells_drawn(tab, "{side} .trail") == []
     }
 
-    for place in [".proofs", "#printout"] {
+    for place in [".print-preview", "#printout"] {
       answer = "{place} .answers figure:nth-child({i + 1})"
       expect maze_drawn(tab, answer) == walls and cells_drawn(tab, "{answer} .trail") == route
     }
@@ -170,7 +170,8 @@ test "the shelf holds 40, whose booklet is 50 sheets, or 25 on both sides" {
   expect press_keep(tab) == "Kept on the shelf as Maze 41."
   click_each(tab, ["Shelf", "Tick all"])
   expect tab.is_enabled("Print 50 sheets") and tab.count(css("#printout .paper")) == 50
-  expect marks(tab, ".proofs")[39..41] == ["Maze 41", "Answer 2, Answer 3, Answer 4, Answer 5"]
+  expect marks(tab, ".print-preview")[39..41]
+    == ["Maze 41", "Answer 2, Answer 3, Answer 4, Answer 5"]
   tab.click(both_sides)
   expect tab.is_enabled("Print 25 sheets") and tab.count(css("#printout .paper")) == 50
 }

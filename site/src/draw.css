@@ -1,9 +1,9 @@
 .workbench {
-  /* The two sheets are as large as the window's height allows. */
-  --sheet: clamp(min(20rem, 100dvh), 100dvh - 18.5rem, 46rem);
+  /* The two cards are as large as the window's height allows. */
+  --card-width: clamp(min(20rem, 100dvh), 100dvh - 18.5rem, 46rem);
 
   display: grid;
-  grid-template-columns: auto repeat(2, minmax(0, var(--sheet)));
+  grid-template-columns: auto repeat(2, minmax(0, var(--card-width)));
   justify-content: center;
   align-items: start;
   gap: 1.5rem;

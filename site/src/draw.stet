@@ -36,7 +36,7 @@ pub view DrawScreen() {
         </button>
         <button class="ghost" on.click={studio.clear()}><Icon name={icons.file}/>"Clear"</button>
       </header>
-      <div class="sheet"><Easel/></div>
+      <div class="drawing-card"><Easel/></div>
       <p class="hint">{studio.tool.hint}</p>
       <Legend/>
       <Gallery/>

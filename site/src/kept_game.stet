@@ -1,7 +1,7 @@
 // Solving a kept maze, which leaves the board alone.
 import icons { Icon }
 import ./keeping
-import ./paper { KeptSheet, Printout }
+import ./paper { KeptMazeSide, Printout }
 import ./place
 import ./sharing { CopyLink }
 import ./solve { SolveScreen }
@@ -49,6 +49,6 @@ pub view KeptGame() {
 
 pub view KeptPrintout() {
   if place.kept_maze is some(number) and @puzzle is some(puzzle) {
-    <Printout><KeptSheet number={number} puzzle={puzzle}/></Printout>
+    <Printout><KeptMazeSide number={number} puzzle={puzzle}/></Printout>
   }
 }

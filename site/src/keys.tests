@@ -11,7 +11,7 @@ test "a picture can be drawn, and a door placed, with the keyboard alone" {
   }
 
   expect painted(tab) == [(9, 9), (10, 9), (11, 11)]
-  expect tab.has_text(css(".sheet"), "Column 11, row 9, blank")
+  expect tab.has_text(css(".drawing-card"), "Column 11, row 9, blank")
   for key in ["7", "up", "up", "space"] { tab.press(key) }
   expect tab.attribute(css(".door.exit"), "transform") == "translate(11.5 0.5) rotate(0)"
 }

@@ -1,11 +1,11 @@
-.proofs {
+.print-preview {
   display: grid;
   grid-template-columns: repeat(auto-fit, minmax(16rem, 25rem));
   justify-content: center;
   gap: 1.5rem;
 }
 
-/* A sheet's sizes are shares of its width, so that it looks the same on the screen as on paper. */
+/* A side's sizes are shares of its width, so that it looks the same on the screen as on paper. */
 .paper {
   container-type: inline-size;
   margin: 0;
@@ -74,20 +74,20 @@
   font: 700 3.6cqw/1.2 var(--font-heading);
 }
 
-.proofs .paper {
+.print-preview .paper {
   aspect-ratio: 210 / 297;
   padding: 2.5rem 1.25rem 1rem;
   background: white;
   box-shadow: var(--lift);
 }
 
-.proofs.many {
+.print-preview.many {
   grid-template-columns: repeat(auto-fill, minmax(9rem, 1fr));
   gap: 0.75rem;
 }
 
-/* The browser only paints the sheets that are in sight. */
-.proofs.many .paper {
+/* The browser only paints the sides that are in sight. */
+.print-preview.many .paper {
   padding: 0.9rem 0.5rem 0.4rem;
   content-visibility: auto;
 }

@@ -59,7 +59,7 @@ view Outcome() {
   if studio.puzzle is some(puzzle) {
     route = puzzle.maze.route
     count_shown = (F64(route.size) * @percent_shown / 100.0).to_int_clamped(0, route.size)
-    <div class="sheet">
+    <div class="drawing-card">
       <MazeArt
         puzzle={puzzle}
         trail={route[..count_shown]}
@@ -71,12 +71,12 @@ view Outcome() {
     <RevealControls/>
     <Figures maze={puzzle.maze}/>
   } else if studio.design.is_blank() {
-    <div class="sheet blank">
+    <div class="drawing-card blank">
       <Icon name={icons.paintbrush}/>
       <p>"Paint a shape, and its maze appears here."</p>
     </div>
   } else {
-    <div class="sheet blank">
+    <div class="drawing-card blank">
       <p role="alert">
         "This maze didn’t come out right. Shuffle for another, or change the picture."
       </p>

@@ -1,6 +1,6 @@
 // The screen that sets up the printing of the board's maze.
 import ./heading { HeadingField }
-import ./paper { Proofs, Sheets }
+import ./paper { LooseSides, PrintPreview }
 import ./printing { Pages, PrintButton, WhatToPrint }
 import ./rules/puzzle { Puzzle }
 
@@ -22,11 +22,11 @@ pub view PrintScreen(puzzle: Puzzle) {
       <WhatToPrint chosen={@pages} on.choose={@pages = value}/>
       <PrintButton booklet={@booklet} is_two_sided={false}/>
     </form>
-    <Proofs><ChosenSheets puzzle={puzzle}/></Proofs>
+    <PrintPreview><ChosenSides puzzle={puzzle}/></PrintPreview>
   </div>
 }
 
 // The browser's own Print gives these too, from the other screens.
-pub view ChosenSheets(puzzle: Puzzle) {
-  <Sheets puzzle={puzzle} title={heading.as_printed(heading.typed)} shown={@pages}/>
+pub view ChosenSides(puzzle: Puzzle) {
+  <LooseSides puzzle={puzzle} title={heading.as_printed(heading.typed)} shown={@pages}/>
 }

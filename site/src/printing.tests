@@ -29,9 +29,9 @@ test "the paper has the maze from the preview, unmarked, then its answer, and no
 test "the heading and the choice of sheets reach the paper" {
   tab = open_tab("/")
   type_heading(tab, " For Mia ")
-  expect tab.texts(css(".proofs h3")) == ["For Mia", "The answer"]
+  expect tab.texts(css(".print-preview h3")) == ["For Mia", "The answer"]
   tab.click("Just the answer")
-  expect tab.texts(css(".proofs h3")) == ["The answer"]
+  expect tab.texts(css(".print-preview h3")) == ["The answer"]
   tab.click("Just the maze")
   tab.click("Print one sheet")
   expect printed_headings(tab) == ["For Mia"]
@@ -42,14 +42,14 @@ test "the heading is still there after a reload" {
   type_heading(tab, "For Mia")
   tab.reload()
   tab.click("Print")
-  expect tab.texts(css(".proofs h3")) == ["For Mia", "The answer"]
+  expect tab.texts(css(".print-preview h3")) == ["For Mia", "The answer"]
 }
 
 test "a heading can be typed when nothing can be saved" {
   tab = open_tab("/")
   tab.set_storage_full(true)
   type_heading(tab, "For Mia")
-  expect tab.texts(css(".proofs h3")) == ["For Mia", "The answer"]
+  expect tab.texts(css(".print-preview h3")) == ["For Mia", "The answer"]
 }
 
 test "the help isn't printed over the maze" {

@@ -10,17 +10,17 @@
   gap: 2.5rem;
 }
 
-.sheet :global(#game) {
+.drawing-card :global(#game) {
   cursor: crosshair;
   touch-action: none;
   user-select: none;
 }
 
-.sheet :global(#game:focus:not(:focus-visible)) { outline: none; }
+.drawing-card :global(#game:focus:not(:focus-visible)) { outline: none; }
 
 /* The zoom buttons go under the maze, where they can't cover a door. */
-.sheet { margin-bottom: 2.5rem; }
-.sheet :global(.zoomable-buttons) { inset: auto 0 -2.5rem auto; }
+.drawing-card { margin-bottom: 2.5rem; }
+.drawing-card :global(.zoomable-buttons) { inset: auto 0 -2.5rem auto; }
 
 aside {
   display: grid;
@@ -57,7 +57,7 @@ aside {
     .solving { --down-to-hint: 16.25rem; }
   }
 
-  .sheet {
+  .drawing-card {
     justify-self: center;
     width: min(100%, 100dvh - var(--down-to-hint));
   }
@@ -67,10 +67,10 @@ aside {
    height up, there's room under the largest maze. */
 @media (640px <= width < 56rem) and (height < 54.875rem) and (orientation: landscape) {
   .solving { grid-template-columns: min(var(--fitting) - 1rem, 100% - 16rem) minmax(0, 19rem); }
-  .sheet { width: 100%; }
+  .drawing-card { width: 100%; }
   aside { gap: 0.75rem; }
   .words h2 { font-size: 1.25rem; }
 
   /* When the maze takes the focus, its zoom buttons come into sight with it. */
-  .sheet :global(#game) { scroll-margin-block: 0.5rem 3rem; }
+  .drawing-card :global(#game) { scroll-margin-block: 0.5rem 3rem; }
 }

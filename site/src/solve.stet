@@ -104,7 +104,7 @@ pub view SolveScreen(puzzle: Puzzle, owner: Str, children: view()) {
   }
 
   <div class="solving" on.keydown={steer(event)}>
-    <div class="sheet">
+    <div class="drawing-card">
       <Zoomable label="Zoom in on the maze" zoom={edit @framing}>
         <MazeArt
           puzzle={puzzle}

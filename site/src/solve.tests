@@ -97,7 +97,7 @@ test "the pencil follows the pointer when the maze is zoomed in" {
 test "when it's zoomed in, a hint brings the tip into view" {
   tab = open_tab("/")
   click_each(tab, ["Solve", "Zoom in", "Zoom in"])
-  frame = tab.bounding_box(css(".sheet"))
+  frame = tab.bounding_box(css(".drawing-card"))
   expect not frame.overlaps(tab.bounding_box(css("#game .trail")))
   tab.click("Hint")
   expect frame.overlaps(tab.bounding_box(css("#game .trail")))
@@ -107,10 +107,10 @@ test "when it's zoomed right in, a drag from the side of the view pans" {
   tab = open_tab("/")
   click_each(tab, ["Solve", "Zoom in", "Zoom in", "Zoom in", "Hint"])
   (before, maze) = (trail(tab), tab.bounding_box(css("#game")))
-  halfway_down = tab.bounding_box(css(".sheet")).height / 2.0
-  tab.point_at(css(".sheet"), 20.0, halfway_down)
+  halfway_down = tab.bounding_box(css(".drawing-card")).height / 2.0
+  tab.point_at(css(".drawing-card"), 20.0, halfway_down)
   tab.pointer_down()
-  tab.point_at(css(".sheet"), 80.0, halfway_down)
+  tab.point_at(css(".drawing-card"), 80.0, halfway_down)
   tab.pointer_up()
   expect tab.bounding_box(css("#game")) != maze
   expect trail(tab) == before
@@ -134,10 +134,10 @@ test "at any zoom, a drag from beside the tip traces, and one from well away fro
 
     // This starts a third of the view from the tip, and ends on the trail.
     tab.click("Hint")
-    (before, frame) = (trail(tab), tab.bounding_box(css(".sheet")))
+    (before, frame) = (trail(tab), tab.bounding_box(css(".drawing-card")))
     tip = tab.bounding_box(css("#game .tip"))
     (x, y) = (tip.x + tip.width / 2.0 - frame.x, tip.y + tip.height / 2.0 - frame.y)
-    tab.point_at(css(".sheet"), x + frame.width / 3.0, y)
+    tab.point_at(css(".drawing-card"), x + frame.width / 3.0, y)
     tab.pointer_down()
     point(tab, before[before.size - 3])
     tab.pointer_up()
@@ -159,7 +159,7 @@ test "a hint doesn't move a maze that isn't zoomed in, and solving it zooms back
 test "starting over while zoomed in brings the tip back into view" {
   tab = open_tab("/")
   tab.click("Solve")
-  (frame, whole) = (tab.bounding_box(css(".sheet")), tab.bounding_box(css("#game")))
+  (frame, whole) = (tab.bounding_box(css(".drawing-card")), tab.bounding_box(css("#game")))
   for _ in 0..3 { tab.click("Zoom in") }
   for _ in 0..30 { tab.click("Hint") }
   tab.click("Start over")
