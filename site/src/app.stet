@@ -1,6 +1,5 @@
 import browser
 import icons { Icon }
-import page
 import site
 import widgets/dialog
 import widgets/tabs
@@ -22,7 +21,7 @@ import ./rules/design { Design }
 import ./sharing { CopyLink }
 import ./shelf_screen { ShelfScreen }
 import ./shield
-import ./solve { SolveScreen }
+import ./solve { SolveScreen, focus_maze, focus_maze_if_one_comes }
 import ./studio
 
 // The built page works in any folder of a site.
@@ -35,7 +34,7 @@ claim before keeping.remove(_) { dialog.confirm returned true }
 
 fn show(chosen: Screen) {
   studio.finish_stroke()
-  place.go_to(chosen)
+  place.go_to(:screen(chosen))
 }
 
 fn open_on_board(design: Design) {
@@ -48,7 +47,9 @@ view Page() {
   <div
     class="page"
     on.mount={shield.watch_clicks()}
-    on.keydown={if place.screen == :draw and not sharing.is_guest { keys.run_shortcut(event) }}
+    on.keydown={
+      if place.current == :screen(:draw) and not sharing.is_guest { keys.run_shortcut(event) }
+    }
   >
     if sharing.is_guest { <GuestPage/> } else { <MakerPage/> }
     <keys.Help/>
@@ -61,20 +62,7 @@ view Page() {
 view MakerPage() {
   <header class="masthead">
     <Brand tagline="The only way through draws your picture."/>
-    <tabs.Tabs
-      id="screens"
-      aria-label="Screens"
-      items={Screen.all}
-      selected={place.screen}
-      on.select={show(value)}
-      on.pointerup={
-        // The tab that's already selected sends no `select`, but should lead back to the shelf.
-        kept_game.stop()
-        await focus_maze()
-      }
-    >
-      view label(item) { {item.label} }
-    </tabs.Tabs>
+    <ScreenTabs/>
     <button
       class="ghost icon"
       aria-label="Help"
@@ -84,13 +72,14 @@ view MakerPage() {
       <Icon name={icons.circle_question_mark}/>
     </button>
   </header>
-  <main on.mount={await focus_maze()}>
+  <main on.mount={await focus_maze_if_one_comes()}>
     <tabs.Panel id="screens">
-      match place.screen {
-        :draw => <DrawScreen/>
-        :solve | :print => <MazeScreen/>
-        :shelf if kept_game.is_on => <KeptGame/>
-        :shelf => <ShelfScreen on.open={open_on_board(value)}/>
+      match place.current {
+        :screen(:draw) => <DrawScreen/>
+        :screen(:solve) => <SolveTheBoard/>
+        :screen(:print) => <PrintTheBoard/>
+        :screen(:shelf) => <ShelfScreen on.open={open_on_board(value)}/>
+        :kept_maze(number) => <KeptGame number={number}/>
       }
     </tabs.Panel>
   </main>
@@ -98,20 +87,34 @@ view MakerPage() {
 }
 
 view MakerPrintout() {
-  if kept_game.is_on {
-    <KeptPrintout/>
-  } else if place.screen == :shelf and not binding.ticked.is_empty() {
-    <Printout><BookletSides/></Printout>
-  } else if studio.puzzle is some(puzzle) {
-    <Printout><ChosenSides puzzle={puzzle}/></Printout>
+  match place.current {
+    :kept_maze(number) => <KeptPrintout number={number}/>
+    :screen(:shelf) if not binding.ticked.is_empty() => <Printout><BookletSides/></Printout>
+    else => if studio.puzzle is some(puzzle) { <Printout><ChosenSides puzzle={puzzle}/></Printout> }
   }
 }
 
-// After a reload or a click on Solve, the arrow keys should move through the maze. A tab keeps its
-// click to itself, so this starts at the release, and waits for the click to pass.
-fn focus_maze() {
-  _ = await Window.next_frame()
-  if page.exists("#game") { Window.focus("game") }
+view ScreenTabs() {
+  live selected = place.current.selected_screen()
+
+  // A click on the selected tab leads to its screen like any other, as from a kept maze to Shelf.
+  // The widget sends no `select` for that, and keeps its clicks to itself, so this is done at the
+  // release. The arrow keys don't come here, and so leave the focus on the tabs.
+  fn release() {
+    place.go_to(:screen(@selected))
+    await focus_maze_if_one_comes()
+  }
+
+  <tabs.Tabs
+    id="screens"
+    aria-label="Screens"
+    items={Screen.all}
+    selected={@selected}
+    on.select={show(value)}
+    on.pointerup={await release()}
+  >
+    view label(item) { {item.label} }
+  </tabs.Tabs>
 }
 
 // Someone who follows a link sees no board and no answer, and their own design is left alone.
@@ -126,7 +129,7 @@ view GuestPage() {
     </a>
   </header>
   if sharing.gift is some(puzzle) {
-    <main on.mount={Window.focus("game")}>
+    <main on.mount={focus_maze()}>
       <SolveScreen puzzle={puzzle} owner="link">
         <button on.click={Window.print()}><Icon name={icons.printer}/>"Print this maze"</button>
       </SolveScreen>
@@ -151,19 +154,19 @@ view Brand(tagline: Str) {
   </div>
 }
 
-view MazeScreen() {
-  match studio.puzzle {
+view SolveTheBoard() {
+  if studio.puzzle is some(puzzle) {
     // The key drops the zoom if another tab changes the design.
-    some(puzzle) if place.screen == :solve => <SolveScreen
-      key={code.encode(puzzle.design)}
-      puzzle={puzzle}
-      owner="own"
-    >
+    <SolveScreen key={code.encode(puzzle.design)} puzzle={puzzle} owner="own">
       <CopyLink design={puzzle.design}/>
     </SolveScreen>
-    some(puzzle) => <PrintScreen puzzle={puzzle}/>
-    none => <NoMaze/>
+  } else {
+    <NoMaze/>
   }
+}
+
+view PrintTheBoard() {
+  if studio.puzzle is some(puzzle) { <PrintScreen puzzle={puzzle}/> } else { <NoMaze/> }
 }
 
 view NoMaze() {

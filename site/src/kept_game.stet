@@ -4,34 +4,26 @@ import ./keeping
 import ./paper { KeptMazeSide, Printout }
 import ./place
 import ./sharing { CopyLink }
-import ./solve { SolveScreen }
+import ./solve { SolveScreen, focus_maze }
 
-// It's none if another tab removes the maze, and the shelf is then shown again.
-live kept = if place.kept_maze is some(number) { keeping.shelf.get(number) } else { none }
+// Two steps, so that a change to another maze on the shelf doesn't check this one again.
+live kept = if place.current is :kept_maze(number) { keeping.shelf.get(number) } else { none }
 live puzzle = if @kept is some(kept) { kept.plan.check(kept.design) } else { none }
 
-pub live is_on = @kept is not none
-
-pub fn start(chosen: Int) {
-  place.go_to_kept_maze(chosen)
-  Window.focus(if @puzzle is none { "back" } else { "game" })
+pub fn solve_kept_maze(number: Int) {
+  place.go_to(:kept_maze(number))
+  if @puzzle is none { Window.focus("back") } else { focus_maze() }
 }
 
-pub fn stop() {
-  if place.kept_maze is not none { place.go_to(:shelf) }
-}
-
-pub view KeptGame() {
-  shown = place.kept_maze else return
-
+pub view KeptGame(number: Int) {
   <header>
-    <h2>"Maze {shown}"</h2>
+    <h2>"Maze {number}"</h2>
     <button
       id="back"
       class="ghost"
       on.click={
-        stop()
-        Window.focus("solve-{shown}")
+        place.go_to(:screen(:shelf))
+        Window.focus("solve-{number}")
       }
     >
       <Icon name={icons.arrow_left}/>
@@ -39,16 +31,16 @@ pub view KeptGame() {
     </button>
   </header>
   if @puzzle is some(puzzle) {
-    <SolveScreen puzzle={puzzle} owner="kept {shown}">
+    <SolveScreen puzzle={puzzle} owner="kept {number}">
       <CopyLink design={puzzle.design}/>
     </SolveScreen>
   } else {
-    <p class="empty" role="alert">"Maze {shown} fails its check, so it can’t be shown."</p>
+    <p class="empty" role="alert">"Maze {number} fails its check, so it can’t be shown."</p>
   }
 }
 
-pub view KeptPrintout() {
-  if place.kept_maze is some(number) and @puzzle is some(puzzle) {
+pub view KeptPrintout(number: Int) {
+  if @puzzle is some(puzzle) {
     <Printout><KeptMazeSide number={number} puzzle={puzzle}/></Printout>
   }
 }

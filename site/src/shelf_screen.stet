@@ -6,7 +6,7 @@ import ./binding
 import ./booklet_panel { BookletPanel }
 import ./heading { HeadingField }
 import ./keeping
-import ./kept_game
+import ./kept_game { solve_kept_maze }
 import ./remembering
 import ./rules/design { Design, board }
 import ./rules/paths
@@ -110,7 +110,7 @@ view Card(entry: Entry, on.open: Design) {
         <button
           id="solve-{entry.number}"
           aria-label="Solve Maze {entry.number}"
-          on.click={kept_game.start(entry.number)}
+          on.click={solve_kept_maze(entry.number)}
         >
           <Icon name={icons.route}/>
           "Solve"

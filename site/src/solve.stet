@@ -1,6 +1,7 @@
 // The screen for tracing a way through the maze.
 import icons { Icon }
 import json { Json }
+import page
 import storage
 import extra/zoomable { Zoomable }
 import extra/zoomable/zoom { Zoom }
@@ -27,6 +28,15 @@ live tips = storage.slot("tips", Tips {}, area: :session, shows_notice: false)
 fn centered_on(x: F64, y: F64, scale: F64) -> Zoom {
   half = 0.5 / scale
   Zoom(scale: scale, x: x.clamp(half, 1.0 - half), y: y.clamp(half, 1.0 - half))
+}
+
+// Gives the arrow keys to the maze that's showing, or that this handler is about to show.
+pub fn focus_maze() { Window.focus("game") }
+
+// For a page that's loading, or a click that's on its way, since those may not lead to a maze.
+pub fn focus_maze_if_one_comes() {
+  _ = await Window.next_frame()
+  if page.exists("#game") { focus_maze() }
 }
 
 // Each `owner` has its own trail in a maze. So a link opens unsolved, even in the tab where its
@@ -72,7 +82,7 @@ pub view SolveScreen(puzzle: Puzzle, owner: Str, children: view()) {
   fn start_over() {
     put_tip(@maze.entrance())
     @framing = Zoom()
-    Window.focus("game")
+    focus_maze()
   }
 
   fn press(event: PointerEvent) {
