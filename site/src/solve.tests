@@ -81,6 +81,18 @@ test "the arrow keys move the tip while Hint or a zoom button has the focus" {
   expect trail(tab).size == 2
 }
 
+test "when it's zoomed in, the arrow keys move the tip, unless the frame round the maze has the focus" {
+  tab = open_tab("/")
+  click_each(tab, ["Solve", "Zoom in"])
+  tab.press_in(css("#game"), "right")
+  expect trail(tab).size == 2
+
+  maze = tab.bounding_box(css("#game"))
+  tab.press_in(css(".zoomable-frame"), "right")
+  wait(1s)
+  expect trail(tab).size == 2 and tab.bounding_box(css("#game")).x < maze.x
+}
+
 test "the pencil follows the pointer when the maze is zoomed in" {
   tab = open_tab("/")
   answer = cells_drawn(tab, "#preview .trail")
@@ -233,7 +245,7 @@ test "a saved tip that isn't in the maze starts at the entrance" {
   tab = open_tab("/")
   name = "own {code.encode(Picture.cat.design())}"
   (cell, is_in_maze) = each((-1, false), (1599, true), (1600, false))
-  tab.store(:session, "tips", json.encode(Tips { cells: Map.of([name], key => (key, cell)) }))
+  tab.store(:session, "tips", "\{\"cells\":\{\"{name}\":{cell}}}")
   tab.reload()
   tab.click("Solve")
   expect (trail(tab).size > 1) == is_in_maze
