@@ -8,5 +8,6 @@ header {
 
 h2 { font-size: 1.15rem; }
 
-/* The maze gives up this row's height, so that all of it is still in the window. */
-header + :global(.solving) { --chrome: 11.25rem; }
+/* solve.css takes this from the maze's height, so that all of it is still in the window. With a
+   mouse, the header is 2.5rem high with its margin, which leaves a quarter to spare. */
+header + :global(.solving) { --row-above: 2.75rem; }
