@@ -62,7 +62,7 @@ pub fn sheets_for(sides: [Side], is_two_sided: Bool) -> List<Sheet> {
 
 pub type PrinterSetting = one_sided | two_sided
 
-// What she has to choose in the printer's dialog, since the page can't see the printer.
+// What has to be chosen in the printer's dialog, since the page can't see the printer.
 pub fn Booklet.setting_needed(self, is_two_sided: Bool) -> PrinterSetting? {
   // It's the setting that the sheets were counted for.
   claim if result is some(needed) { (needed == :two_sided) == is_two_sided }
@@ -72,18 +72,15 @@ pub fn Booklet.setting_needed(self, is_two_sided: Bool) -> PrinterSetting? {
   if @mazes.is_empty() or @answers.is_empty() { none } else { :one_sided }
 }
 
-// Whoever is handed a maze can't turn it over and find an answer, and a spacer is never a front.
-pub proof fn no_sheet_has_a_maze_and_an_answer(booklet: Booklet, is_two_sided: Bool) {
+// A spacer only ever takes the back of a sheet, so it wastes no paper.
+pub proof fn a_spacer_is_never_a_front(booklet: Booklet, is_two_sided: Bool) {
   claim every sheet in sheets_for(booklet.sides(is_two_sided), is_two_sided) {
-    match sheet.front {
-      :maze(_) => sheet.back is not some(:answers(_))
-      :answers(_) => sheet.back is not some(:maze(_))
-      :spacer => false
-    }
+    sheet.front is not :spacer
   }
 }
 
-// If she's asked for no setting, the printer may have been left either way.
+// Whoever is handed a maze can't turn it over and find an answer, if the printer is set as the
+// booklet asks. If it asks for no setting, the printer may have been left either way.
 pub proof fn the_setting_keeps_answers_off_the_mazes(
   booklet: Booklet,
   is_two_sided: Bool,
