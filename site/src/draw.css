@@ -71,8 +71,8 @@
   background: radial-gradient(circle, var(--dot) 2.5px, var(--paper) 3px) 0 0 / 0.5rem 100%;
 }
 
-.swatch.approach { --dot: var(--approach); }
-.swatch.bridge { --dot: var(--link); }
+.swatch.approaches { --dot: var(--approach); }
+.swatch.links { --dot: var(--link); }
 
 .swatch.hard {
   background: repeating-linear-gradient(135deg, var(--hard) 0 1.5px, var(--paper) 1.5px 5px);

@@ -86,8 +86,8 @@ view Toolbox() {
 
 view Legend() {
   <ul class="legend" aria-label="Key">
-    <li><span class="swatch approach"></span>"Way in and out"</li>
-    <li><span class="swatch bridge"></span>"Link between parts"</li>
+    <li><span class="swatch approaches"></span>"Way in and out"</li>
+    <li><span class="swatch links"></span>"Link between parts"</li>
     <li><span class="swatch hard"></span>"Harder"</li>
   </ul>
 }

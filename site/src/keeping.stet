@@ -13,7 +13,8 @@ const prefix = "shelf/"
 const used_prefix = "used/"
 
 // A browser has no lock on its storage, so two tabs can take the same number, and the later write
-// wins. Each tab has heard of the other's well within this time.
+// wins. A tab usually hears of another's write within this time, but on a badly overloaded machine
+// it may not, and one of the two mazes is then lost.
 const settling_time = 200ms
 
 var saved = stored.read_list(prefix)
@@ -33,7 +34,8 @@ pub fn has(design: Design) -> Bool {
   @shelf.number_of(design) is not none
 }
 
-// Saves the maze at once, and returns its number when no other tab can take that any more.
+// Saves the maze at once, and returns its number after `settling_time`. If it has heard by then
+// that another tab took that number, it tries again with the next.
 pub fn keep(puzzle: Puzzle, heading: Str) -> Int {
   kept = Kept { design: puzzle.design, plan: Plan.of(puzzle), heading }
   loop {

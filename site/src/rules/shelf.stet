@@ -1,4 +1,4 @@
-// The mazes that she has kept, and the number that the next one gets.
+// The mazes that have been kept, and the number that the next one gets.
 import json { Json }
 import ./code
 import ./design { Design }
@@ -28,7 +28,7 @@ pub fn Kept.read(text: Str) -> Kept? {
 pub type Shelf { pub readonly entries: List<Entry>, last_number: Int }
   claim every i in 1..@entries.size { @entries[i - 1].number <= @entries[i].number }
 
-// `used` has the numbers of the mazes that have been removed.
+// `used` has every number that has been given out, whether or not its maze has been removed.
 pub fn Shelf.read(stored: [Numbered], used: [Numbered]) -> Shelf {
   // Whether or not it can be read, whatever is stored is listed, and nothing else is.
   claim is_permutation(result.entries, stored.map(item => Entry {
