@@ -1,3 +1,4 @@
+// The whole page: its masthead, and the screen and the printout for the place where this tab is.
 import browser
 import icons { Icon }
 import site

@@ -1,3 +1,4 @@
+// What a pointer event says about a drag, on the board or in a maze.
 import browser
 
 // Whether the pointer is moving with nothing pressed. In a drag, that means that its release was
