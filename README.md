@@ -18,9 +18,9 @@ You need Stet, and Node 22.15 or later. Start the page from this folder:
 4. Choose one-sided printing in the printer's dialog, and print. The first sheet has the maze, and
    the second has its answer.
 
-On the Solve screen, you can trace the maze with a mouse, a finger or the arrow keys. *Keep* saves
-it to the Shelf screen, where you can print several mazes as a booklet. Press `?` on Draw for the
-keys.
+On the Solve screen, you can trace the maze with a mouse, a finger or the arrow keys. On Draw, `?`
+lists the keys, and *Keep* saves the maze to the Shelf screen, where you can print several as a
+booklet.
 
 The *route* is the way through a maze, between its two *doors*. It leaves the paint along
 *approaches*, which lead to the doors, and *links*, which join parts of the picture. The board dots
@@ -32,8 +32,9 @@ The code that builds a maze isn't proved, so every maze has to pass a small chec
 the check never crashes, and that there's no other way to make a maze. The rest is proved of code
 that doesn't crash or hang:
 
-- Every maze keeps the four numbered rules under [The maze](#the-maze). A link has paint before and
-  after it on the route, and an approach doesn't.
+- Every maze keeps the four numbered rules under [The maze](#the-maze), with the links and
+  approaches that are worked out for the board. A link has paint before and after it on the route,
+  and an approach doesn't.
 - Passages only join cells that share a side, and a wall stands exactly where there's no passage.
   The rim has just two gaps, at the route's ends, in the squares where the doors were put. The lines
   that are worked out for drawing a maze cover its walls and nothing else.
@@ -44,9 +45,9 @@ that doesn't crash or hang:
 - The shelf lists every saved maze that it's given, by number. It numbers a design unless that's
   there already or the shelf is full, with a number above any that's listed or recorded as used.
 - *Remove* only acts after a yes to a question.
-- A booklet has the pages that [Printing](#printing) gives, in that order. If each fits one side, no
-  sheet has both a maze and an answer, with the printer set as the booklet asks, or either way if it
-  doesn't ask.
+- A booklet has the mazes that it's given, and their answers, in the order under
+  [Printing](#printing), on one side of the paper or both. If each page fits one side, no sheet has
+  both a maze and an answer, with the printer set as the booklet asks, or either way if it doesn't.
 
 ## What's only tested
 
@@ -62,8 +63,9 @@ only tested. No real printer or phone has been tried.
   brushed, and its longest straight wall averages at most 13 cells.
 - **The page shows what's proved.** Tests read the drawn walls back, solve them with code of their
   own, and compare that route with the answer and the board.
-- **The printer gets the pages that the button counted, and each fits one side.** Scripts print PDFs
-  at many sizes, scales and margins, and one booklet of forty fine mazes.
+- **The printer gets the ticked mazes or the board's, on the sheets that the button counted,** and
+  each page fits one side. Scripts print PDFs at many sizes, scales and margins, and one booklet of
+  forty fine mazes.
 - **Saving works.** A kept maze comes back and passes its check, and *Remove* takes just the one
   that it asked about. Tests also try reloads, two tabs at once, and full or damaged storage.
 - **The controls work,** a hint leads onward, and the layout fits 126 sizes of window.
